@@ -1,0 +1,19 @@
+# Notes
+
+## Open questions about the spec
+- **What happens to unfinished children when their parent finishes?** The spec doesn't say. They're
+  cancelled, with the cause `:parent_finished`, so that no work outlives the job that wanted it.
+- **Is a scope that finishes exactly at its deadline in time?** No. A deadline has passed as soon as
+  it's reached, and so has the end of a grace period.
+- **When does a grace period start?** At the cancellation, so it comes after the deadline and isn't
+  taken out of the time before it. A parent's early cancellation can therefore shorten the grace
+  period of a child that's already cleaning up. The child keeps its reason.
+
+## Rules that must always hold
+1. A child's deadline never falls after its parent's.
+2. A child's grace period never ends after its parent's does.
+3. Cancelling a scope cancels every unfinished descendant, and nothing else.
+4. Each cancellation is reported exactly once.
+5. A scope keeps the first reason that applied, so cancelling it again changes nothing.
+6. A scope that finished in time is never reported.
+7. A scope times out when its deadline is reached: never sooner, and never missed.
