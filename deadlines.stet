@@ -5,7 +5,7 @@
 
 pub module
 
-import ./registry { Registry }
+import ./tree { Tree }
 
 // Names a scope. A tree never gives out the same id twice, so an old id can't reach a newer scope.
 // Nothing ties an id to its tree, so use it only with the one that it came from.
@@ -18,11 +18,17 @@ ScopeId is Shown {
   fn text(self) -> Text { "scope {@number}" }
 }
 
-pub type Cause<Reason: Owned + Copy> = deadline | requested(Reason)
+// The deadline that a child asks for. If its parent's is earlier, it gets that instead.
+pub type Limit = at(MonotonicTime) | after(Duration) | inherit
 
-// Why and when a scope was cancelled. For a timeout, `at` is the deadline itself, however much
-// later it was noticed.
-pub data Cancellation<Reason: Owned + Copy> { cause: Cause<Reason>, at: MonotonicTime }
+pub type Cause<Reason: Owned + Copy> = deadline | requested(Reason) | parent_finished
+
+// Why a scope was cancelled. The descendants that it takes with it get the same record.
+pub data Cancellation<Reason: Owned + Copy> {
+  cause: Cause<Reason>,
+  origin: ScopeId,    // The scope that timed out, was passed to `cancel` or finished.
+  at: MonotonicTime,  // For a timeout, it's the deadline, however much later that was noticed.
+}
 
 pub type Change<Reason: Owned + Copy> = cancelled(Cancellation<Reason>)
 
@@ -32,32 +38,45 @@ pub type State<Reason: Owned + Copy> = running | cleaning_up(Cancellation<Reason
 
 pub type Outcome<Reason: Owned + Copy> = in_time | cleaned_up(Cancellation<Reason>)
 
+// A child can't be opened in a scope that has finished.
+pub data ParentFinished { parent: ScopeId }
+
+ParentFinished is Shown {
+  fn text(self) -> Text { "{@parent} has finished, so it can't have a new child" }
+}
+
 // Holds the scopes that have been opened and not yet finished.
-pub type Scopes<Reason: Owned + Copy> { registry: Registry<Reason>, now: MonotonicTime }
+pub type Scopes<Reason: Owned + Copy> { tree: Tree<Reason> }
 
-pub fn Scopes.new() -> Scopes<Reason> {
-  Scopes { registry: Registry.new(), now: MonotonicTime.distant_past() }
-}
+pub fn Scopes.new() -> Scopes<Reason> { Scopes { tree: Tree.new() } }
 
-// Opens a scope that has no parent.
+// Opens a scope that has no parent. For no deadline, pass `MonotonicTime.distant_future()`.
 pub fn Scopes.open(edit self, deadline: MonotonicTime, now: MonotonicTime) -> ScopeId {
-  @advance(now)
-  @registry.add(deadline)
+  @tree.advance(now)
+  @tree.registry.add(deadline)
 }
 
-// Cancels a scope. It does nothing to one that's already cancelled or finished.
+// Opens a scope inside another. If the parent is already cancelled, so is the child, and the next
+// poll reports it.
+pub fn Scopes.open_child(edit self, parent: ScopeId, limit: Limit, now: MonotonicTime) -> ScopeId
+    fails ParentFinished {
+  @tree.advance(now)
+  scope = @tree.registry.scopes.get(parent) else fail ParentFinished { parent }
+  @tree.add_child(parent, limit.deadline(scope.deadline, @tree.now))
+}
+
+// Cancels a scope and its descendants. It does nothing to one that's already cancelled or finished.
 pub fn Scopes.cancel(edit self, id: ScopeId, take reason: Reason, now: MonotonicTime) {
-  @advance(now)
-  if @registry.is_running(id) {
-    @registry.cancel(id, Cancellation { cause: :requested(reason), at: @now })
-  }
+  @tree.advance(now)
+  @tree.cancel(id, Cancellation { cause: :requested(reason), origin: id, at: @tree.now })
 }
 
-// Says that a scope's work has ended, and discards the scope. Call it for every scope, even a
-// cancelled one. Returns none if the scope had already finished.
+// Says that a scope's work has ended, cancels any descendants that are still running, and discards
+// the scope. Call it for every scope, even a cancelled one. Returns none if the scope had already
+// finished.
 pub fn Scopes.finish(edit self, id: ScopeId, now: MonotonicTime) -> Outcome<Reason>? {
-  @advance(now)
-  scope = try @registry.remove(id)
+  @tree.advance(now)
+  scope = try @tree.finish(id)
   match scope.state {
     :running => :in_time
     :cleaning_up(cancellation) => :cleaned_up(cancellation)
@@ -66,15 +85,14 @@ pub fn Scopes.finish(edit self, id: ScopeId, now: MonotonicTime) -> Outcome<Reas
 
 // Returns what has happened since the last poll, in order.
 pub fn Scopes.poll(edit self, now: MonotonicTime) -> List<Event<Reason>> {
-  @advance(now)
-  @registry.take_events()
+  @tree.advance(now)
+  @tree.registry.take_events()
 }
 
-// Applies the deadlines up to `now`, earliest first. If the time has gone backwards, the tree stays
-// at the latest time that it was given.
-fn Scopes.advance(edit self, now: MonotonicTime) {
-  @now = max(@now, now)
-  while @registry.first_timer() is some((due, id)) and due <= @now {
-    @registry.cancel(id, Cancellation { cause: :deadline, at: due })
+fn Limit.deadline(self, parent_deadline: MonotonicTime, now: MonotonicTime) -> MonotonicTime {
+  match self {
+    :at(deadline) => deadline
+    :after(timeout) => now + timeout
+    :inherit => parent_deadline
   }
 }

@@ -29,7 +29,7 @@ test "a scope that finished in time is never reported" {
 test "a scope that finished late is reported, even if nobody polled before it finished" {
   var scopes = Scopes<Why>.new()
   job = scopes.open(at(5s), at(0s))
-  timeout = Cancellation<Why> { cause: :deadline, at: at(5s) }
+  timeout = Cancellation<Why> { cause: :deadline, origin: job, at: at(5s) }
   expect scopes.finish(job, at(each(5s, 6s))) == :cleaned_up(timeout)
   expect causes(scopes.poll(at(7s))) == [(job, :deadline)]
 }
