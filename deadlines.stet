@@ -5,6 +5,7 @@
 
 pub module
 
+import ./shares
 import ./tree { Tree }
 
 // Names a scope. A tree never gives out the same id twice, so an old id can't reach a newer scope.
@@ -18,8 +19,12 @@ ScopeId is Shown {
   fn text(self) -> Text { "scope {@number}" }
 }
 
-// The deadline that a child asks for. If its parent's is earlier, it gets that instead.
-pub type Limit = at(MonotonicTime) | after(Duration) | inherit
+// A fraction from 0 to 1. `Share(1, 3)` is a third.
+pub type Share = shares.Share
+
+// The deadline that a child asks for. If its parent's is earlier, it gets that instead. A share is
+// of the time that the parent has left when the child is opened.
+pub type Limit = at(MonotonicTime) | after(Duration) | share(Share) | inherit
 
 pub type Cause<Reason: Owned + Copy> = deadline | requested(Reason) | parent_finished
 
@@ -35,6 +40,8 @@ pub type Change<Reason: Owned + Copy> = cancelled(Cancellation<Reason>)
 pub data Event<Reason: Owned + Copy> { scope: ScopeId, change: Change<Reason> }
 
 pub type State<Reason: Owned + Copy> = running | cleaning_up(Cancellation<Reason>)
+
+pub data Status<Reason: Owned + Copy> { state: State<Reason>, deadline: MonotonicTime }
 
 pub type Outcome<Reason: Owned + Copy> = in_time | cleaned_up(Cancellation<Reason>)
 
@@ -89,10 +96,24 @@ pub fn Scopes.poll(edit self, now: MonotonicTime) -> List<Event<Reason>> {
   @tree.registry.take_events()
 }
 
+// Returns none if the scope has finished.
+pub fn Scopes.status(edit self, id: ScopeId, now: MonotonicTime) -> Status<Reason>? {
+  @tree.advance(now)
+  scope = try @tree.registry.scopes.get(id)
+  Status { state: scope.state, deadline: scope.deadline }
+}
+
+// How much longer a scope may work. It's 0 once the scope is cancelled or finished.
+pub fn Scopes.time_left(edit self, id: ScopeId, now: MonotonicTime) -> Duration {
+  @tree.advance(now)
+  if @tree.registry.is_running(id) { @tree.registry.scopes[id].deadline - @tree.now } else { 0s }
+}
+
 fn Limit.deadline(self, parent_deadline: MonotonicTime, now: MonotonicTime) -> MonotonicTime {
   match self {
     :at(deadline) => deadline
     :after(timeout) => now + timeout
+    :share(share) => share.deadline(now, parent_deadline)
     :inherit => parent_deadline
   }
 }
