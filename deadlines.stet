@@ -26,6 +26,10 @@ pub type Share = shares.Share
 // of the time that the parent has left when the child is opened.
 pub type Limit = at(MonotonicTime) | after(Duration) | share(Share) | inherit
 
+// How long a scope may spend on cleanup, counted from its cancellation. It gets less if its
+// parent's grace period ends sooner.
+pub type Grace = Duration where it >= 0s
+
 pub type Cause<Reason: Owned + Copy> = deadline | requested(Reason) | parent_finished
 
 // Why a scope was cancelled. The descendants that it takes with it get the same record.
@@ -35,15 +39,35 @@ pub data Cancellation<Reason: Owned + Copy> {
   at: MonotonicTime,  // For a timeout, it's the deadline, however much later that was noticed.
 }
 
-pub type Change<Reason: Owned + Copy> = cancelled(Cancellation<Reason>)
+// A scope is `cancelled` at most once, and that's its first event. It has `grace_shortened` if an
+// ancestor is cancelled later and leaves it less time, and `overran` if its grace period ends
+// before it finishes.
+pub type Change<Reason: Owned + Copy> = cancelled(Cancellation<Reason>) | grace_shortened | overran
 
-pub data Event<Reason: Owned + Copy> { scope: ScopeId, change: Change<Reason> }
+// `grace_end` is when the scope has to have finished its cleanup, as of this change.
+pub data Event<Reason: Owned + Copy> {
+  scope: ScopeId,
+  change: Change<Reason>,
+  grace_end: MonotonicTime,
+}
 
-pub type State<Reason: Owned + Copy> = running | cleaning_up(Cancellation<Reason>)
+pub type State<Reason: Owned + Copy> =
+  | running
+  | cleaning_up(Cancellation<Reason>)
+  | overrun(Cancellation<Reason>)
 
-pub data Status<Reason: Owned + Copy> { state: State<Reason>, deadline: MonotonicTime }
+// While a scope is running, `grace_end` is the latest that its grace period could end.
+pub data Status<Reason: Owned + Copy> {
+  state: State<Reason>,
+  deadline: MonotonicTime,
+  grace_end: MonotonicTime,
+}
 
-pub type Outcome<Reason: Owned + Copy> = in_time | cleaned_up(Cancellation<Reason>)
+// How a scope ended: before any cancellation, within its grace period, or after that.
+pub type Outcome<Reason: Owned + Copy> =
+  | in_time
+  | cleaned_up(Cancellation<Reason>)
+  | overran(Cancellation<Reason>)
 
 // A child can't be opened in a scope that has finished.
 pub data ParentFinished { parent: ScopeId }
@@ -58,18 +82,28 @@ pub type Scopes<Reason: Owned + Copy> { tree: Tree<Reason> }
 pub fn Scopes.new() -> Scopes<Reason> { Scopes { tree: Tree.new() } }
 
 // Opens a scope that has no parent. For no deadline, pass `MonotonicTime.distant_future()`.
-pub fn Scopes.open(edit self, deadline: MonotonicTime, now: MonotonicTime) -> ScopeId {
+pub fn Scopes.open(
+  edit self,
+  deadline: MonotonicTime,
+  now: MonotonicTime,
+  grace: Grace = 0s,
+) -> ScopeId {
   @tree.advance(now)
-  @tree.registry.add(deadline)
+  @tree.registry.add(deadline, grace, MonotonicTime.distant_future())
 }
 
 // Opens a scope inside another. If the parent is already cancelled, so is the child, and the next
 // poll reports it.
-pub fn Scopes.open_child(edit self, parent: ScopeId, limit: Limit, now: MonotonicTime) -> ScopeId
-    fails ParentFinished {
+pub fn Scopes.open_child(
+  edit self,
+  parent: ScopeId,
+  limit: Limit,
+  now: MonotonicTime,
+  grace: Grace = 0s,
+) -> ScopeId fails ParentFinished {
   @tree.advance(now)
   scope = @tree.registry.scopes.get(parent) else fail ParentFinished { parent }
-  @tree.add_child(parent, limit.deadline(scope.deadline, @tree.now))
+  @tree.add_child(parent, limit.deadline(scope.deadline, @tree.now), grace)
 }
 
 // Cancels a scope and its descendants. It does nothing to one that's already cancelled or finished.
@@ -87,6 +121,7 @@ pub fn Scopes.finish(edit self, id: ScopeId, now: MonotonicTime) -> Outcome<Reas
   match scope.state {
     :running => :in_time
     :cleaning_up(cancellation) => :cleaned_up(cancellation)
+    :overrun(cancellation) => :overran(cancellation)
   }
 }
 
@@ -100,7 +135,7 @@ pub fn Scopes.poll(edit self, now: MonotonicTime) -> List<Event<Reason>> {
 pub fn Scopes.status(edit self, id: ScopeId, now: MonotonicTime) -> Status<Reason>? {
   @tree.advance(now)
   scope = try @tree.registry.scopes.get(id)
-  Status { state: scope.state, deadline: scope.deadline }
+  Status { state: scope.state, deadline: scope.deadline, grace_end: scope.grace_end }
 }
 
 // How much longer a scope may work. It's 0 once the scope is cancelled or finished.

@@ -1,6 +1,6 @@
 // The rules of nesting: what a scope takes from its parent, and how a cancellation spreads.
 
-import ./deadlines { Cancellation, ScopeId }
+import ./deadlines { Cancellation, Grace, ScopeId }
 import ./family { Family }
 import ./registry { Registry, Scope }
 
@@ -14,36 +14,54 @@ pub fn Tree.new() -> Tree<Reason> {
   Tree { registry: Registry.new(), family: Family.new(), now: MonotonicTime.distant_past() }
 }
 
-// Applies the deadlines up to `now`, earliest first. If the time has gone backwards, the tree stays
-// at the latest time that it was given.
+// Applies the deadlines and grace periods that end by `now`, earliest first. If the time has gone
+// backwards, the tree stays at the latest time that it was given.
 pub fn Tree.advance(edit self, now: MonotonicTime) {
   @now = max(@now, now)
 
   // A parent is older than its children, so it goes first when they share a deadline.
   while @registry.first_timer() is some((due, id)) and due <= @now {
-    @cancel(id, Cancellation { cause: :deadline, origin: id, at: due })
+    match @registry.scopes[id].cancellation() {
+      none => @cancel(id, Cancellation { cause: :deadline, origin: id, at: due })
+      some(cancellation) => @registry.mark_overrun(id, cancellation)
+    }
   }
 }
 
 // The child of a cancelled scope is cancelled from the start, along with its parent.
-pub fn Tree.add_child(edit self, parent_id: ScopeId, wanted_deadline: MonotonicTime) -> ScopeId {
+pub fn Tree.add_child(
+  edit self,
+  parent_id: ScopeId,
+  wanted_deadline: MonotonicTime,
+  grace: Grace,
+) -> ScopeId {
   parent = @registry.scopes[parent_id]
-  id = @registry.add(min(wanted_deadline, parent.deadline))
+  id = @registry.add(min(wanted_deadline, parent.deadline), grace, parent.grace_end)
   @family.link(id, parent_id)
-  if parent.state is :cleaning_up(cancellation) { @registry.cancel(id, cancellation) }
+  if parent.cancellation() is some(cancellation) {
+    _ = @registry.cancel(id, cancellation, parent.grace_end)
+  }
+
   id
 }
 
-// Cancels a running scope and its descendants, each before its own children.
+// Cancels a scope and its descendants, each before its own children, unless it isn't running.
 pub fn Tree.cancel(edit self, top: ScopeId, cancellation: Cancellation<Reason>) {
-  // A list takes the place of recursion, so that a tree can be any depth.
+  if not @registry.is_running(top) { return }
+
+  // A list takes the place of recursion, so that a tree can be any depth. The walk goes on through
+  // scopes that were already cancelled, as long as it shortens their grace periods.
   var pending: List<ScopeId> = [top]
   while pending.pop() is some(id) {
-    if @registry.is_running(id) {
-      @registry.cancel(id, cancellation)
+    if @registry.cancel(id, cancellation, @grace_limit(id)) {
       pending.append(@family.children_of(id))
     }
   }
+}
+
+fn Tree.grace_limit(self, id: ScopeId) -> MonotonicTime {
+  parent = @family.parents.get(id) else return MonotonicTime.distant_future()
+  @registry.scopes[parent].grace_end
 }
 
 // Removes a scope, and cancels whatever is still running inside it.

@@ -3,9 +3,9 @@ import ./helpers { Why, at, causes }
 
 test "a child that asks for more time than its parent has times out with its parent" {
   var scopes = Scopes<Why>.new()
-  request = scopes.open(at(5s), at(0s))
+  request = scopes.open(at(5s), at(0s), grace: 1s)
   limit: Limit = each(:at(at(5s)), :at(at(1h)), :after(1h), :inherit)
-  call = scopes.open_child(request, limit, at(1s))
+  call = scopes.open_child(request, limit, at(1s), grace: 1s)
   expect scopes.poll(at(5s - 1us)).is_empty()
 
   timeout = Cancellation<Why> { cause: :deadline, origin: request, at: at(5s) }

@@ -4,7 +4,7 @@ import ./helpers { Why, at, causes }
 
 test "a scope times out at its deadline, and is reported once" {
   var scopes = Scopes<Why>.new()
-  job = scopes.open(at(5s), at(0s))
+  job = scopes.open(at(5s), at(0s), grace: 2h)
   expect scopes.poll(at(5s - 1us)).is_empty()
   expect causes(scopes.poll(at(5s))) == [(job, :deadline)]
   expect scopes.poll(at(1h)).is_empty()
@@ -28,7 +28,7 @@ test "a scope that finished in time is never reported" {
 
 test "a scope that finished late is reported, even if nobody polled before it finished" {
   var scopes = Scopes<Why>.new()
-  job = scopes.open(at(5s), at(0s))
+  job = scopes.open(at(5s), at(0s), grace: 2s)
   timeout = Cancellation<Why> { cause: :deadline, origin: job, at: at(5s) }
   expect scopes.finish(job, at(each(5s, 6s))) == :cleaned_up(timeout)
   expect causes(scopes.poll(at(7s))) == [(job, :deadline)]
