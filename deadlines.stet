@@ -131,6 +131,14 @@ pub fn Scopes.poll(edit self, now: MonotonicTime) -> List<Event<Reason>> {
   @tree.registry.take_events()
 }
 
+// The earliest time at which `poll` has something to return, or none if nothing is due to happen.
+// That time may have come already. Any other call can change it, so ask again before each sleep.
+pub fn Scopes.next_poll(self) -> MonotonicTime? {
+  if not @tree.registry.events.is_empty() { return @tree.now }
+  (due, _) = try @tree.registry.first_timer()
+  if due < MonotonicTime.distant_future() { due } else { none }
+}
+
 // Returns none if the scope has finished.
 pub fn Scopes.status(edit self, id: ScopeId, now: MonotonicTime) -> Status<Reason>? {
   @tree.advance(now)

@@ -1,0 +1,256 @@
+// Compares the package with a slow model of SPEC.md and the README. The model counts time in ticks
+// of a microsecond, visits every tick, and never discards a scope.
+import deadlines {
+  Cancellation, Cause, Change, Event, Limit, Outcome, ScopeId, Scopes, Share, State,
+}
+import ./helpers { Why, at }
+
+const forever = 1 << 40
+
+type Ticks = Int where 0 <= it <= 12
+type Pick = Int where 0 <= it <= 7  // Counts back from the newest scope, finished or not.
+type Quarters = Int where 0 <= it <= 4
+type Want = until(Ticks) | for_ticks(Ticks) | quarters(Quarters) | same
+
+type Action =
+  | open(Ticks?, Ticks)
+  | open_child(Pick, Want, Ticks)
+  | cancel(Pick, Why)
+  | finish(Pick)
+  | poll
+
+// The caller's clock moves before each action, sometimes backwards.
+data Step { jump: Jump, action: Action }
+type Jump = Int where -1 <= it <= 3
+
+data Stop { cause: Cause<Why>, origin: Int, tick: Int }
+
+data Job {
+  id: ScopeId,
+  parent: Int?,
+  deadline: Int,
+  grace: Int,
+  grace_end: Int,
+  stop: Stop? = none,
+  is_overrun: Bool = false,
+  is_finished: Bool = false,
+}
+
+type Model { jobs: List<Job> = [], tick: Int = 0, events: List<Event<Why>> = [] }
+
+fn time_of(tick: Int) -> MonotonicTime {
+  if tick >= forever { MonotonicTime.distant_future() } else { at(tick * 1us) }
+}
+
+fn Model.ancestors(self, index: Int) -> List<Int> {
+  parent = @jobs[index].parent else return []
+  [parent].list() + @ancestors(parent)
+}
+
+fn Model.cancellation(self, stop: Stop) -> Cancellation<Why> {
+  Cancellation { cause: stop.cause, origin: @jobs[stop.origin].id, at: time_of(stop.tick) }
+}
+
+fn Model.is_running(self, index: Int) -> Bool {
+  @jobs[index].stop is none and not @jobs[index].is_finished
+}
+
+// Stops the origin if it's running, and everything that's running below it, oldest first.
+fn Model.stop(edit self, stop: Stop) {
+  for index in 0..@jobs.size {
+    ancestors = @ancestors(index)
+    if @jobs[index].is_finished or not (index == stop.origin or ancestors.has(stop.origin)) {
+      continue
+    }
+
+    var job = @jobs[index]
+    for ancestor in ancestors {
+      job.grace_end = min(job.grace_end, @jobs[ancestor].grace_end)
+    }
+
+    if job.stop is none {
+      job.stop = stop
+      job.grace_end = min(job.grace_end, stop.tick + job.grace)
+      change: Change<Why> = :cancelled(@cancellation(stop))
+      @events.push(Event { scope: job.id, change, grace_end: time_of(job.grace_end) })
+    } else if job.grace_end < @jobs[index].grace_end {
+      @events.push(Event {
+        scope: job.id,
+        change: :grace_shortened,
+        grace_end: time_of(job.grace_end),
+      })
+    }
+
+    @jobs[index] = job
+  }
+}
+
+fn Model.run_until(edit self, clock: Int) {
+  for tick in @tick..=max(@tick, clock) {
+    @tick = tick
+    for index in 0..@jobs.size {
+      if @is_running(index) and @jobs[index].deadline <= tick {
+        @stop(Stop { cause: :deadline, origin: index, tick: @jobs[index].deadline })
+      }
+
+      edit job = @jobs[index]
+      if job.stop is not none
+          and job.grace_end <= tick
+          and not job.is_overrun
+          and not job.is_finished {
+        job.is_overrun = true
+        @events.push(Event { scope: job.id, change: :overran, grace_end: time_of(job.grace_end) })
+      }
+    }
+  }
+}
+
+fn Model.open_child(edit self, id: ScopeId, index: Int, want: Want, clock: Int, grace: Int) {
+  parent = @jobs[index]
+  wanted = match want {
+    :until(ticks) => clock + ticks - 2
+    :for_ticks(ticks) => @tick + ticks
+    :quarters(parts) if parts > 0 and parent.deadline == forever => forever
+    :quarters(parts) => @tick + max(parent.deadline - @tick, 0) * parts / 4
+    :same => forever
+  }
+
+  deadline = min(wanted, parent.deadline)
+  grace_end = min(deadline + grace, parent.grace_end)
+  @jobs.push(Job { id, parent: index, deadline, grace, grace_end })
+  if parent.stop is some(stop) { @stop(stop) }
+}
+
+fn Model.finish(edit self, index: Int) -> Outcome<Why>? {
+  job = @jobs[index]
+  if job.is_finished { return none }
+  @jobs[index].is_finished = true
+  @stop(Stop { cause: :parent_finished, origin: index, tick: @tick })
+  stop = job.stop else return :in_time
+  if job.is_overrun { :overran(@cancellation(stop)) } else { :cleaned_up(@cancellation(stop)) }
+}
+
+fn Model.state(self, job: Job) -> State<Why> {
+  stop = job.stop else return :running
+  if job.is_overrun { :overrun(@cancellation(stop)) } else { :cleaning_up(@cancellation(stop)) }
+}
+
+fn Model.picked(self, pick: Pick) -> Int? {
+  if @jobs.is_empty() { none } else { @jobs.size - 1 - pick % @jobs.size }
+}
+
+fn limit_of(want: Want, clock: Int) -> Limit {
+  match want {
+    :until(ticks) => :at(time_of(clock + ticks - 2))
+    :for_ticks(ticks) => :after(ticks * 1us)
+    :quarters(parts) => :share(Share(parts, 4))
+    :same => :inherit
+  }
+}
+
+// Takes an action in both, and compares what it returns.
+fn act(edit scopes: Scopes<Why>, edit model: Model, action: Action, clock: Int) {
+  now = time_of(clock)
+  model.run_until(clock)
+  match action {
+    :open(ticks, grace) => {
+      deadline = ticks.map(n => clock + 3 * n - 2) else forever
+      id = scopes.open(time_of(deadline), now, grace * 1us)
+      expect model.jobs.all(job => job.id != id)
+      model.jobs.push(Job {
+        id,
+        parent: none,
+        deadline,
+        grace,
+        grace_end: min(deadline + grace, forever),
+      })
+    }
+    :open_child(pick, want, grace) => {
+      index = model.picked(pick) else return act(edit scopes, edit model, :poll, clock)
+      parent = model.jobs[index]
+      id = scopes.open_child(parent.id, limit_of(want, clock), now, grace * 1us) catch _ {
+        expect parent.is_finished
+        return
+      }
+
+      expect not parent.is_finished
+      model.open_child(id, index, want, clock, grace)
+    }
+    :cancel(pick, reason) => {
+      index = model.picked(pick) else return act(edit scopes, edit model, :poll, clock)
+      scopes.cancel(model.jobs[index].id, reason, now)
+      if model.is_running(index) {
+        model.stop(Stop { cause: :requested(reason), origin: index, tick: model.tick })
+      }
+    }
+    :finish(pick) => {
+      index = model.picked(pick) else return act(edit scopes, edit model, :poll, clock)
+      expect scopes.finish(model.jobs[index].id, now) == model.finish(index)
+    }
+    :poll => {
+      events = scopes.poll(now)
+
+      // The sort is stable, so each scope's own events have to be in the same order.
+      expect events.sorted_by(event => event.scope) == model.events.sorted_by(event => event.scope)
+      expect_parents_first(model, events)
+      model.events = []
+    }
+  }
+}
+
+fn expect_parents_first(model: Model, events: [Event<Why>]) {
+  cancelled = events.filter(event => event.change is :cancelled(_)).map(event => event.scope)
+  for job in model.jobs {
+    parent = model.jobs[job.parent else continue]
+    if job.stop == parent.stop and cancelled.find(job.id) is some(position) {
+      expect not cancelled[position..].has(parent.id)
+    }
+  }
+}
+
+// Looks at copies, since asking for a status could hide a call that forgot to apply the time.
+fn expect_same_state(take scopes: Scopes<Why>, take model: Model) {
+  next_poll = scopes.next_poll()
+  now = time_of(model.tick)
+  model.run_until(model.tick)
+  for index, job in model.jobs {
+    expected = (model.state(job), time_of(job.deadline), time_of(job.grace_end))
+    status = scopes.status(job.id, now).map(it => (it.state, it.deadline, it.grace_end))
+    expect status == if job.is_finished { none } else { some(expected) }
+    expect scopes.time_left(job.id, now)
+      == if model.is_running(index) { time_of(job.deadline) - now } else { 0s }
+  }
+
+  // Nothing is reported before next_poll, and something is reported then.
+  wake = next_poll else MonotonicTime.distant_future()
+  if wake > now { expect scopes.poll(wake - 1us).is_empty() }
+  if next_poll is not none { expect not scopes.poll(wake).is_empty() }
+}
+
+fn compare(steps: [Step]) {
+  var scopes = Scopes<Why>.new(), model = Model {}, clock = 0
+  act(edit scopes, edit model, :poll, clock)
+  for step in steps {
+    clock += step.jump
+    act(edit scopes, edit model, step.action, clock)
+    expect_same_state(scopes, model)
+  }
+
+  act(edit scopes, edit model, :poll, clock + 60)
+}
+
+test "the package agrees with the model" (steps: List<Step>) { compare(steps) }
+
+// Random steps seldom build a deep tree before it times out, so this starts with one.
+test "the package agrees with the model on a grown tree" (
+  children: [(Pick, Want, Ticks); 8],
+  grace: Ticks,
+  steps: List<Step>,
+) {
+  var start: List<Step> = [Step { jump: 0, action: :open(12, grace) }]
+  for (pick, want, child_grace) in children {
+    start.push(Step { jump: 0, action: :open_child(pick, want, child_grace) })
+  }
+
+  compare(start + steps)
+}
