@@ -1,0 +1,74 @@
+// Runs large trees of each shape through the package. Work that grew with the square of a tree's
+// size, or recursion on its depth, wouldn't get through these.
+import deadlines { Event, ScopeId, Scopes, Share }
+
+type Reason = shutdown
+
+data WrongCount { expected: Int, found: Int }
+
+const start = MonotonicTime.distant_past()
+const size = 1_000_000
+
+fn check_cancelled(events: [Event<Reason>], expected: Int) {
+  found = events.count(event => event.change is :cancelled(_))
+  if found != expected { fail WrongCount { expected, found } }
+}
+
+fn finish_all(edit scopes: Scopes<Reason>, ids: [ScopeId], now: MonotonicTime) {
+  found = ids.count(id => scopes.finish(id, now) is not none)
+  if found != ids.size { fail WrongCount { expected: ids.size, found } }
+}
+
+// Half of the children time out in a scattered order, and the rest go with their parent.
+fn wide() {
+  var scopes = Scopes<Reason>.new()
+  root = scopes.open(start + 1h, start, grace: 1h)
+  children = List.filled_by(
+    size,
+    i => scopes.open_child(root, :after((1 + i * 7919 % size) * 1us), start, grace: 1s),
+  )
+  now = start + size / 2 * 1us
+  check_cancelled(scopes.poll(now), size / 2)
+  scopes.cancel(root, :shutdown, now)
+  check_cancelled(scopes.poll(now), size / 2 + 1)
+  finish_all(edit scopes, children, now)
+}
+
+fn deep(is_from_the_bottom: Bool) {
+  var scopes = Scopes<Reason>.new()
+  var chain: List<ScopeId> = [scopes.open(start + 1h, start, grace: 1s)]
+  for i in 1..size {
+    chain.push(scopes.open_child(chain[i - 1], :inherit, start, grace: 1s))
+  }
+
+  if is_from_the_bottom { chain.reverse() }
+  for id in chain { scopes.cancel(id, :shutdown, start) }
+  check_cancelled(scopes.poll(start), size)
+  finish_all(edit scopes, chain, start)
+}
+
+// A server's requests come and go, each with one call that finishes in time.
+fn turnover() {
+  var scopes = Scopes<Reason>.new()
+  server = scopes.open(MonotonicTime.distant_future(), start)
+  for i in 0..size {
+    now = start + i * 1ms
+    request = scopes.open_child(server, :after(2s), now)
+    call = scopes.open_child(request, :share(Share(1, 2)), now)
+    finish_all(edit scopes, [call, request], now)
+    check_cancelled(scopes.poll(now), 0)
+  }
+}
+
+fn timed<E>(name: Str, run: fn() fails E) fails E {
+  began = Clock.monotonic()
+  run()
+  Console.print("{name}: {(Clock.monotonic() - began).ms()} ms")
+}
+
+fn main() {
+  timed("turnover", () => turnover())
+  timed("wide", () => wide())
+  timed("deep, from the top", () => deep(false))
+  timed("deep, from the bottom", () => deep(true))
+}
