@@ -89,7 +89,7 @@ pub fn Scopes.open(
   grace: Grace = 0s,
 ) -> ScopeId {
   @tree.advance(now)
-  @tree.registry.add(deadline, grace, MonotonicTime.distant_future())
+  @tree.add_root(deadline, grace)
 }
 
 // Opens a scope inside another. If the parent is already cancelled, so is the child, and the next
@@ -128,7 +128,7 @@ pub fn Scopes.finish(edit self, id: ScopeId, now: MonotonicTime) -> Outcome<Reas
 // Returns what has happened since the last poll, in order.
 pub fn Scopes.poll(edit self, now: MonotonicTime) -> List<Event<Reason>> {
   @tree.advance(now)
-  @tree.registry.take_events()
+  @tree.take_events()
 }
 
 // The earliest time at which `poll` has something to return, or none if nothing is due to happen.

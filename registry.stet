@@ -34,8 +34,20 @@ pub type Registry<Reason: Owned + Copy> {
   timers: SortedMap<(MonotonicTime, ScopeId), ()>,
   next_number: Int,
 }
+  claim every id, _ in @scopes { id.number < @next_number }
+
+  // The timers are exactly those that the scopes need.
+  claim @timers.is_valid()
+  claim every id, scope in @scopes {
+    if scope.due() is some(due) { @timers.has((due, id)) }
+  }
+  claim every timer in @timers.entries() {
+    @scopes.has(timer.key.1) and @scopes[timer.key.1].due() == timer.key.0
+  }
 
 pub fn Registry.new() -> Registry<Reason> {
+  claim result.scopes.is_empty()
+
   Registry { scopes: Map(), events: [], timers: SortedMap.new(), next_number: 1 }
 }
 
@@ -44,7 +56,14 @@ pub fn Registry.is_running(self, id: ScopeId) -> Bool {
 }
 
 // Returns the timer that's due first. Of those that tie, it's the oldest scope's.
-pub fn Registry.first_timer(self) -> (MonotonicTime, ScopeId)? { @timers.first()?.key }
+pub fn Registry.first_timer(self) -> (MonotonicTime, ScopeId)? {
+  claim if result is some((due, id)) { @scopes.has(id) and @scopes[id].due() == due }
+  claim every _, scope in @scopes {
+    if scope.due() is some(due) { result is some((first, _)) and first <= due }
+  }
+
+  @timers.first()?.key
+}
 
 // Adds a running scope, whose grace period will end no later than `grace_limit`.
 pub fn Registry.add(
@@ -53,6 +72,12 @@ pub fn Registry.add(
   grace: Grace,
   grace_limit: MonotonicTime,
 ) -> ScopeId {
+  claim every id, _ in old @scopes { id.number < result.number }
+  claim @is_running(result) and @scopes[result].deadline == deadline
+  claim @scopes[result].grace == grace
+  claim @scopes[result].grace_end == min(deadline + grace, grace_limit)
+  claim @keeps_others(old self, result)
+
   id = ScopeId { number: @next_number }
   @next_number += 1
   @scopes[id] = Scope {
@@ -74,6 +99,19 @@ pub fn Registry.cancel(
   cancellation: Cancellation<Reason>,
   grace_limit: MonotonicTime,
 ) -> Bool {
+  proved require @scopes.has(id)
+  spec before = old @scopes[id]
+
+  claim @scopes.has(id) and @keeps_others(old self, id)
+  claim result == (before.state is :running or grace_limit < before.grace_end)
+  claim identical(
+    @scopes[id].state,
+    if before.state is :running { :cleaning_up(cancellation) } else { before.state },
+  )
+  claim @scopes[id].deadline == before.deadline
+  claim @scopes[id].grace_end <= min(before.grace_end, grace_limit)
+  claim result or identical(self, old self)
+
   scope = @scopes[id]
   if scope.state is :running {
     grace_end = min(cancellation.at + scope.grace, min(scope.grace_end, grace_limit))
@@ -92,22 +130,72 @@ pub fn Registry.cancel(
 }
 
 pub fn Registry.mark_overrun(edit self, id: ScopeId, cancellation: Cancellation<Reason>) {
+  proved require @scopes.has(id) and identical(@scopes[id].state, :cleaning_up(cancellation))
+  claim @scopes.has(id) and @keeps_others(old self, id)
+  claim identical(@scopes[id], Scope { ..old @scopes[id], state: :overrun(cancellation) })
+
   @update(id, Scope { ..@scopes[id], state: :overrun(cancellation) }, :overran)
 }
 
 // Any events about the scope stay in the queue.
 pub fn Registry.remove(edit self, id: ScopeId) -> Scope<Reason>? {
+  claim identical(result, (old @scopes).get(id))
+  claim not @scopes.has(id) and @keeps_others(old self, id)
+
   scope = try @scopes.swap_remove(id)
   if scope.due() is some(due) { _ = @timers.remove((due, id)) }
   scope
 }
 
-pub fn Registry.take_events(edit self) -> List<Event<Reason>> { replace(edit @events, []) }
+pub fn Registry.take_events(edit self) -> List<Event<Reason>> {
+  claim identical(@scopes, old @scopes)
+
+  replace(edit @events, [])
+}
 
 // Replaces a scope, moves its timer and reports the change.
 fn Registry.update(edit self, id: ScopeId, take scope: Scope<Reason>, take change: Change<Reason>) {
+  proved require @scopes.has(id)
+  claim @scopes.has(id) and identical(@scopes[id], old scope) and @keeps_others(old self, id)
+
   if @scopes[id].due() is some(due) { _ = @timers.remove((due, id)) }
   if scope.due() is some(due) { _ = @timers.put((due, id), ()) }
   @events.push(Event { scope: id, change, grace_end: scope.grace_end })
   @scopes[id] = scope
+}
+
+// Whether every scope but one is as it was.
+pub spec fn Registry.keeps_others(self, before: Registry<Reason>, changed: ScopeId) -> Bool {
+  every id: ScopeId {
+    id == changed or identical(@scopes.get(id), before.scopes.get(id))
+  }
+}
+
+// Whether no scope has come or gone, no deadline has moved and no grace period has grown.
+pub spec fn Registry.has_scopes_of(self, before: Registry<Reason>) -> Bool {
+  (every id: ScopeId { @scopes.has(id) == before.scopes.has(id) }) and every id, scope in @scopes {
+    scope.deadline == before.scopes[id].deadline and scope.grace_end <= before.scopes[id].grace_end
+  }
+}
+
+// Whether each scope is in the state that it was, or else was running and has this cancellation.
+pub spec fn Registry.only_cancelled_with(
+  self,
+  cancellation: Cancellation<Reason>,
+  before: Registry<Reason>,
+) -> Bool {
+  every id, scope in @scopes {
+    before.scopes.has(id)
+      and (identical(scope.state, before.scopes[id].state)
+        or (before.is_running(id) and identical(scope.state, :cleaning_up(cancellation))))
+  }
+}
+
+// Whether one scope keeps to another's limits, and only runs while the other does.
+pub spec fn Registry.is_within(self, inner: ScopeId, outer: ScopeId) -> Bool {
+  @scopes.has(inner)
+    and @scopes.has(outer)
+    and @scopes[inner].deadline <= @scopes[outer].deadline
+    and @scopes[inner].grace_end <= @scopes[outer].grace_end
+    and (@is_running(outer) or not @is_running(inner))
 }

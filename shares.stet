@@ -11,6 +11,11 @@ pub fn Share.new(parts: Int, whole: Int) -> Share {
 
 // When this share of the time from `start` to `end` runs out, rounded down to a microsecond.
 internal fn Share.deadline(self, start: MonotonicTime, end: MonotonicTime) -> MonotonicTime {
+  claim min(start, end) <= result <= end
+  claim if start < end < MonotonicTime.distant_future() {
+    (result - start).micros() == (end - start).micros() * @parts / @whole
+  }
+
   // Any part of forever is forever.
   if end <= start or (end == MonotonicTime.distant_future() and @parts > 0) { return end }
 

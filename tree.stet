@@ -1,14 +1,20 @@
 // The rules of nesting: what a scope takes from its parent, and how a cancellation spreads.
 
-import ./deadlines { Cancellation, Grace, ScopeId }
+part proofs/tree
+
+import ./deadlines { Cancellation, Event, Grace, ScopeId }
 import ./family { Family }
 import ./registry { Registry, Scope }
 
 pub type Tree<Reason: Owned + Copy> {
-  pub registry: Registry<Reason>,
-  family: Family,
+  pub readonly registry: Registry<Reason>,
+  pub readonly family: Family,
   pub readonly now: MonotonicTime,
 }
+  claim every child, parent in @family.parents {
+    parent.number < child.number and @registry.scopes.has(child) and @registry.scopes.has(parent)
+  }
+  claim every child, parent in @family.parents { @registry.is_within(child, parent) }
 
 pub fn Tree.new() -> Tree<Reason> {
   Tree { registry: Registry.new(), family: Family.new(), now: MonotonicTime.distant_past() }
@@ -17,15 +23,33 @@ pub fn Tree.new() -> Tree<Reason> {
 // Applies the deadlines and grace periods that end by `now`, earliest first. If the time has gone
 // backwards, the tree stays at the latest time that it was given.
 pub fn Tree.advance(edit self, now: MonotonicTime) {
+  claim @now == max(old @now, now) and identical(@family, old @family)
+  claim @registry.has_scopes_of(old @registry)
+  claim every id: ScopeId { @registry.is_running(id) == (old self).runs_at(id, now) }
+  claim every _, scope in @registry.scopes {
+    if scope.due() is some(due) { due > @now }
+  }
+
   @now = max(@now, now)
 
   // A parent is older than its children, so it goes first when they share a deadline.
   while @registry.first_timer() is some((due, id)) and due <= @now {
+    invariant @now == max(old @now, now) and identical(@family, old @family)
+    invariant @registry.has_scopes_of(old @registry)
+    invariant every other: ScopeId { @runs_at(other, now) == (old self).runs_at(other, now) }
+
     match @registry.scopes[id].cancellation() {
-      none => @cancel(id, Cancellation { cause: :deadline, origin: id, at: due })
+      none => {
+        proof descendants_are_within(self, id)
+        @cancel(id, Cancellation { cause: :deadline, origin: id, at: due })
+      }
       some(cancellation) => @registry.mark_overrun(id, cancellation)
     }
   }
+}
+
+pub fn Tree.add_root(edit self, deadline: MonotonicTime, grace: Grace) -> ScopeId {
+  @registry.add(deadline, grace, MonotonicTime.distant_future())
 }
 
 // The child of a cancelled scope is cancelled from the start, along with its parent.
@@ -35,6 +59,8 @@ pub fn Tree.add_child(
   wanted_deadline: MonotonicTime,
   grace: Grace,
 ) -> ScopeId {
+  proved require @registry.scopes.has(parent_id)
+
   parent = @registry.scopes[parent_id]
   id = @registry.add(min(wanted_deadline, parent.deadline), grace, parent.grace_end)
   @family.link(id, parent_id)
@@ -47,27 +73,93 @@ pub fn Tree.add_child(
 
 // Cancels a scope and its descendants, each before its own children, unless it isn't running.
 pub fn Tree.cancel(edit self, top: ScopeId, cancellation: Cancellation<Reason>) {
+  claim @now == old @now and identical(@family, old @family)
+  claim @registry.has_scopes_of(old @registry)
+  claim every id: ScopeId {
+    @registry.is_running(id) == ((old @registry).is_running(id) and not @family.is_under(id, top))
+  }
+
+  claim @registry.only_cancelled_with(cancellation, old @registry)
+  claim (old @registry).is_running(top) or identical(self, old self)
+
+  proof descendants_are_within(self, top)
   if not @registry.is_running(top) { return }
 
   // A list takes the place of recursion, so that a tree can be any depth. The walk goes on through
   // scopes that were already cancelled, as long as it shortens their grace periods.
   var pending: List<ScopeId> = [top]
   while pending.pop() is some(id) {
-    if @registry.cancel(id, cancellation, @grace_limit(id)) {
-      pending.append(@family.children_of(id))
+    invariant @registry.has_scopes_of(old @registry)
+    invariant @registry.only_cancelled_with(cancellation, old @registry)
+    invariant every waiting in pending {
+      @registry.scopes.has(waiting) and @family.is_under(waiting, top)
     }
-  }
-}
 
-fn Tree.grace_limit(self, id: ScopeId) -> MonotonicTime {
-  parent = @family.parents.get(id) else return MonotonicTime.distant_future()
-  @registry.scopes[parent].grace_end
+    invariant pending.has(top) or not @registry.is_running(top)
+    invariant every child, parent in @family.parents {
+      pending.has(child) or @registry.is_within(child, parent)
+    }
+
+    invariant every other: ScopeId {
+      @family.is_under(other, top)
+        or @registry.is_running(other) == (old @registry).is_running(other)
+    }
+
+    grace_limit = match @family.parents.get(id) {
+      some(parent) => @registry.scopes[parent].grace_end
+      none => MonotonicTime.distant_future()
+    }
+
+    if @registry.cancel(id, cancellation, grace_limit) { pending.append(@family.children_of(id)) }
+  }
+
+  proof descendants_are_within(self, top)
 }
 
 // Removes a scope, and cancels whatever is still running inside it.
 pub fn Tree.finish(edit self, id: ScopeId) -> Scope<Reason>? {
+  claim @now == old @now and not @registry.scopes.has(id)
+  claim (result is not none) == (old @registry).scopes.has(id)
+  claim if result is some(scope) { identical(scope.state, (old @registry).scopes[id].state) }
+  claim every other: ScopeId {
+    @registry.is_running(other)
+      == ((old @registry).is_running(other) and not (old @family).is_under(other, id))
+  }
+
   cancellation = Cancellation<Reason> { cause: :parent_finished, origin: id, at: @now }
-  for child in @family.children_of(id) { @cancel(child, cancellation) }
+  children = @family.children_of(id)
+  for index, child in children {
+    invariant @now == old @now and identical(@family, old @family)
+    invariant @registry.has_scopes_of(old @registry)
+    invariant @registry.only_cancelled_with(cancellation, old @registry)
+    invariant every done in children[..index] { not @registry.is_running(done) }
+    invariant every other: ScopeId {
+      (other != id and @family.is_under(other, id))
+        or @registry.is_running(other) == (old @registry).is_running(other)
+    }
+
+    prove every other: ScopeId {
+      if @family.is_under(other, child) { other != id and @family.is_under(other, id) }
+    } by {
+      is_under_parent(@family, other, child, id)
+    }
+
+    @cancel(child, cancellation)
+  }
+
+  prove every other: ScopeId {
+    if other != id and @family.is_under(other, id) { not @registry.is_running(other) }
+  } by {
+    stops_with_children(self, other, id)
+  }
+
   @family.remove(id)
   @registry.remove(id)
+}
+
+pub fn Tree.take_events(edit self) -> List<Event<Reason>> { @registry.take_events() }
+
+// Whether a scope is running, and will still be once the tree has been given this time.
+pub spec fn Tree.runs_at(self, id: ScopeId, now: MonotonicTime) -> Bool {
+  @registry.is_running(id) and @registry.scopes[id].deadline > max(@now, now)
 }

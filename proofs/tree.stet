@@ -1,0 +1,50 @@
+// Lemmas that carry a fact about one link along a whole line of ancestors.
+
+part of tree
+
+// What the tree claims of a child and its parent holds for a scope and any of its ancestors.
+pub proof fn descendants_are_within<Reason: Owned + Copy>(tree: Tree<Reason>, top: ScopeId) {
+  claim every id, _ in tree.registry.scopes {
+    if tree.family.is_under(id, top) { tree.registry.is_within(id, top) }
+  } by {
+    is_within_ancestor(tree, id, top)
+  }
+}
+
+proof fn is_within_ancestor<Reason: Owned + Copy>(tree: Tree<Reason>, id: ScopeId, top: ScopeId) {
+  decreases max(id.number - top.number, 0)
+  claim if tree.registry.scopes.has(id) and tree.family.is_under(id, top) {
+    tree.registry.is_within(id, top)
+  }
+
+  if id.number > top.number and tree.family.parents.get(id) is some(parent) {
+    is_within_ancestor(tree, parent, top)
+  }
+}
+
+// Whatever is under a child is also under its parent.
+proof fn is_under_parent(family: Family, id: ScopeId, child: ScopeId, parent: ScopeId) {
+  require family.parents.get(child) == parent and parent.number < child.number
+  decreases max(id.number - child.number, 0)
+  claim if family.is_under(id, child) { id != parent and family.is_under(id, parent) }
+
+  if id.number > child.number
+      and family.parents.get(id) is some(above)
+      and above.number < id.number {
+    is_under_parent(family, above, child, parent)
+  }
+}
+
+// If none of a scope's children is running, then none of its descendants is.
+proof fn stops_with_children<Reason: Owned + Copy>(tree: Tree<Reason>, id: ScopeId, top: ScopeId) {
+  require every child, parent in tree.family.parents {
+    parent != top or not tree.registry.is_running(child)
+  }
+
+  decreases max(id.number - top.number, 0)
+  claim if id != top and tree.family.is_under(id, top) { not tree.registry.is_running(id) }
+
+  if id.number > top.number and tree.family.parents.get(id) is some(parent) {
+    stops_with_children(tree, parent, top)
+  }
+}
