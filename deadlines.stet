@@ -78,6 +78,13 @@ ParentFinished is Shown {
 
 // Holds the scopes that have been opened and not yet finished.
 pub type Scopes<Reason: Owned + Copy> { tree: Tree<Reason> }
+  // A scope's first report stands, and a finished scope gets no more.
+  claim every pub method { @tree.registry.keeps_reports_of(old @tree.registry) }
+
+  // Events leave only as the result of a poll.
+  claim every pub method except [poll] {
+    identical(@tree.registry.polled, old @tree.registry.polled)
+  }
 
 pub fn Scopes.new() -> Scopes<Reason> { Scopes { tree: Tree.new() } }
 
@@ -116,6 +123,15 @@ pub fn Scopes.cancel(edit self, id: ScopeId, take reason: Reason, now: Monotonic
 // the scope. Call it for every scope, even a cancelled one. Returns none if the scope had already
 // finished.
 pub fn Scopes.finish(edit self, id: ScopeId, now: MonotonicTime) -> Outcome<Reason>? {
+  claim (result is none) == not (old @tree.registry).scopes.has(id)
+  claim (result is some(:in_time)) == (old @tree).runs_at(id, now)
+  claim if result is not none { @tree.registry.has_finished(id) }
+  claim match result {
+    some(:in_time) => @tree.registry.reports(id).size == 0
+    some(:cleaned_up(why)) | some(:overran(why)) => @tree.registry.has_reported(id, why)
+    none => true
+  }
+
   @tree.advance(now)
   scope = try @tree.finish(id)
   match scope.state {
@@ -127,6 +143,10 @@ pub fn Scopes.finish(edit self, id: ScopeId, now: MonotonicTime) -> Outcome<Reas
 
 // Returns what has happened since the last poll, in order.
 pub fn Scopes.poll(edit self, now: MonotonicTime) -> List<Event<Reason>> {
+  // It returns every event that no earlier poll has.
+  claim identical(@tree.registry.polled, old @tree.registry.polled + result)
+  claim @tree.registry.events.is_empty()
+
   @tree.advance(now)
   @tree.take_events()
 }

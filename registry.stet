@@ -33,8 +33,21 @@ pub type Registry<Reason: Owned + Copy> {
   pub readonly events: List<Event<Reason>>,
   timers: SortedMap<(MonotonicTime, ScopeId), ()>,
   next_number: Int,
+  pub readonly polled: ProofOnly<List<Event<Reason>>>,  // Every event that has been taken.
 }
   claim every id, _ in @scopes { id.number < @next_number }
+
+  // Nothing is reported about a scope until it's cancelled. That's then its first event, and no
+  // later one is a cancellation.
+  claim every id: ScopeId {
+    if @is_running(id) or id.number >= @next_number { @reports(id).size == 0 }
+  }
+  claim every id, scope in @scopes {
+    if scope.cancellation() is some(cancellation) { @has_reported(id, cancellation) }
+  }
+  claim every id: ScopeId {
+    @reports(id).count(event => event.change is :cancelled(_)) <= 1
+  }
 
   // The timers are exactly those that the scopes need.
   claim @timers.is_valid()
@@ -46,9 +59,15 @@ pub type Registry<Reason: Owned + Copy> {
   }
 
 pub fn Registry.new() -> Registry<Reason> {
-  claim result.scopes.is_empty()
+  claim result.scopes.is_empty() and result.polled.size == 0 and result.events.is_empty()
 
-  Registry { scopes: Map(), events: [], timers: SortedMap.new(), next_number: 1 }
+  Registry {
+    scopes: Map(),
+    events: [],
+    timers: SortedMap.new(),
+    next_number: 1,
+    polled: proof_only([]),
+  }
 }
 
 pub fn Registry.is_running(self, id: ScopeId) -> Bool {
@@ -77,6 +96,7 @@ pub fn Registry.add(
   claim @scopes[result].grace == grace
   claim @scopes[result].grace_end == min(deadline + grace, grace_limit)
   claim @keeps_others(old self, result)
+  claim @follows(old self) and not (old self).has_finished(result)
 
   id = ScopeId { number: @next_number }
   @next_number += 1
@@ -111,6 +131,7 @@ pub fn Registry.cancel(
   claim @scopes[id].deadline == before.deadline
   claim @scopes[id].grace_end <= min(before.grace_end, grace_limit)
   claim result or identical(self, old self)
+  claim @follows(old self)
 
   scope = @scopes[id]
   if scope.state is :running {
@@ -133,6 +154,7 @@ pub fn Registry.mark_overrun(edit self, id: ScopeId, cancellation: Cancellation<
   proved require @scopes.has(id) and identical(@scopes[id].state, :cleaning_up(cancellation))
   claim @scopes.has(id) and @keeps_others(old self, id)
   claim identical(@scopes[id], Scope { ..old @scopes[id], state: :overrun(cancellation) })
+  claim @follows(old self)
 
   @update(id, Scope { ..@scopes[id], state: :overrun(cancellation) }, :overran)
 }
@@ -141,6 +163,10 @@ pub fn Registry.mark_overrun(edit self, id: ScopeId, cancellation: Cancellation<
 pub fn Registry.remove(edit self, id: ScopeId) -> Scope<Reason>? {
   claim identical(result, (old @scopes).get(id))
   claim not @scopes.has(id) and @keeps_others(old self, id)
+  claim @follows(old self)
+  claim if result is not none {
+    @has_finished(id) and identical(@reports(id), (old self).reports(id))
+  }
 
   scope = try @scopes.swap_remove(id)
   if scope.due() is some(due) { _ = @timers.remove((due, id)) }
@@ -148,14 +174,23 @@ pub fn Registry.remove(edit self, id: ScopeId) -> Scope<Reason>? {
 }
 
 pub fn Registry.take_events(edit self) -> List<Event<Reason>> {
-  claim identical(@scopes, old @scopes)
+  claim identical(@scopes, old @scopes) and @keeps_reports_of(old self)
+  claim identical(@polled, old @polled + result) and @events.is_empty()
 
+  @polled = proof_only(@polled + @events)
   replace(edit @events, [])
 }
 
 // Replaces a scope, moves its timer and reports the change.
 fn Registry.update(edit self, id: ScopeId, take scope: Scope<Reason>, take change: Change<Reason>) {
-  proved require @scopes.has(id)
+  proved require @scopes.has(id) and scope.state is not :running
+  proved require match change {
+    :cancelled(cancellation) =>
+      @is_running(id) and identical(scope.cancellation(), some(cancellation))
+    else => identical(scope.cancellation(), @scopes[id].cancellation())
+  }
+
+  claim @follows(old self)
   claim @scopes.has(id) and identical(@scopes[id], old scope) and @keeps_others(old self, id)
 
   if @scopes[id].due() is some(due) { _ = @timers.remove((due, id)) }
@@ -198,4 +233,39 @@ pub spec fn Registry.is_within(self, inner: ScopeId, outer: ScopeId) -> Bool {
     and @scopes[inner].deadline <= @scopes[outer].deadline
     and @scopes[inner].grace_end <= @scopes[outer].grace_end
     and (@is_running(outer) or not @is_running(inner))
+}
+
+// Every event about a scope so far, whether it has been polled or is still waiting.
+pub spec fn Registry.reports(self, id: ScopeId) -> [Event<Reason>] {
+  (@polled + @events).filter(event => event.scope == id)
+}
+
+// Whether a scope's first event is this cancellation.
+pub spec fn Registry.has_reported(self, id: ScopeId, cancellation: Cancellation<Reason>) -> Bool {
+  @reports(id).size > 0 and identical(@reports(id)[0].change, :cancelled(cancellation))
+}
+
+pub spec fn Registry.has_finished(self, id: ScopeId) -> Bool {
+  id.number < @next_number and not @scopes.has(id)
+}
+
+// What no change may undo: a scope's first report stands, and a finished scope stays finished and
+// gets no more reports.
+pub spec fn Registry.keeps_reports_of(self, before: Registry<Reason>) -> Bool {
+  @next_number >= before.next_number
+    and (every id: ScopeId {
+      if before.reports(id).size > 0 {
+        @reports(id).size > 0 and identical(@reports(id)[0], before.reports(id)[0])
+      }
+    })
+    and every id: ScopeId {
+      if before.has_finished(id) {
+        @has_finished(id) and identical(@reports(id), before.reports(id))
+      }
+    }
+}
+
+// The same, where nothing has been polled in between.
+pub spec fn Registry.follows(self, before: Registry<Reason>) -> Bool {
+  @keeps_reports_of(before) and identical(@polled, before.polled)
 }

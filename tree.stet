@@ -15,6 +15,7 @@ pub type Tree<Reason: Owned + Copy> {
     parent.number < child.number and @registry.scopes.has(child) and @registry.scopes.has(parent)
   }
   claim every child, parent in @family.parents { @registry.is_within(child, parent) }
+  claim every pub method except [take_events] { @registry.follows(old @registry) }
 
 pub fn Tree.new() -> Tree<Reason> {
   Tree { registry: Registry.new(), family: Family.new(), now: MonotonicTime.distant_past() }
@@ -35,7 +36,7 @@ pub fn Tree.advance(edit self, now: MonotonicTime) {
   // A parent is older than its children, so it goes first when they share a deadline.
   while @registry.first_timer() is some((due, id)) and due <= @now {
     invariant @now == max(old @now, now) and identical(@family, old @family)
-    invariant @registry.has_scopes_of(old @registry)
+    invariant @registry.has_scopes_of(old @registry) and @registry.follows(old @registry)
     invariant every other: ScopeId { @runs_at(other, now) == (old self).runs_at(other, now) }
 
     match @registry.scopes[id].cancellation() {
@@ -89,7 +90,7 @@ pub fn Tree.cancel(edit self, top: ScopeId, cancellation: Cancellation<Reason>) 
   // scopes that were already cancelled, as long as it shortens their grace periods.
   var pending: List<ScopeId> = [top]
   while pending.pop() is some(id) {
-    invariant @registry.has_scopes_of(old @registry)
+    invariant @registry.has_scopes_of(old @registry) and @registry.follows(old @registry)
     invariant @registry.only_cancelled_with(cancellation, old @registry)
     invariant every waiting in pending {
       @registry.scopes.has(waiting) and @family.is_under(waiting, top)
@@ -121,6 +122,8 @@ pub fn Tree.finish(edit self, id: ScopeId) -> Scope<Reason>? {
   claim @now == old @now and not @registry.scopes.has(id)
   claim (result is not none) == (old @registry).scopes.has(id)
   claim if result is some(scope) { identical(scope.state, (old @registry).scopes[id].state) }
+  claim if result is not none { @registry.has_finished(id) }
+  claim if (old @registry).is_running(id) { @registry.reports(id).size == 0 }
   claim every other: ScopeId {
     @registry.is_running(other)
       == ((old @registry).is_running(other) and not (old @family).is_under(other, id))
@@ -130,7 +133,7 @@ pub fn Tree.finish(edit self, id: ScopeId) -> Scope<Reason>? {
   children = @family.children_of(id)
   for index, child in children {
     invariant @now == old @now and identical(@family, old @family)
-    invariant @registry.has_scopes_of(old @registry)
+    invariant @registry.has_scopes_of(old @registry) and @registry.follows(old @registry)
     invariant @registry.only_cancelled_with(cancellation, old @registry)
     invariant every done in children[..index] { not @registry.is_running(done) }
     invariant every other: ScopeId {
@@ -153,11 +156,21 @@ pub fn Tree.finish(edit self, id: ScopeId) -> Scope<Reason>? {
     stops_with_children(self, other, id)
   }
 
+  spec before = self
   @family.remove(id)
+  prove every child, parent in @family.parents {
+    child != id and parent != id and before.registry.is_within(child, parent)
+  }
+
   @registry.remove(id)
 }
 
-pub fn Tree.take_events(edit self) -> List<Event<Reason>> { @registry.take_events() }
+pub fn Tree.take_events(edit self) -> List<Event<Reason>> {
+  claim @registry.keeps_reports_of(old @registry)
+  claim identical(@registry.polled, old @registry.polled + result) and @registry.events.is_empty()
+
+  @registry.take_events()
+}
 
 // Whether a scope is running, and will still be once the tree has been given this time.
 pub spec fn Tree.runs_at(self, id: ScopeId, now: MonotonicTime) -> Bool {
