@@ -81,6 +81,32 @@ pub type Scopes<Reason: Owned + Copy> { tree: Tree<Reason> }
   // A scope's first report stands, and a finished scope gets no more.
   claim every pub method { @tree.registry.keeps_reports_of(old @tree.registry) }
 
+  // Every call that's given the time applies the deadlines first, so a timeout is never missed, and
+  // comes before any reason that the call itself brings.
+  claim every pub method except [next_poll] {
+    every id, scope in old @tree.registry.scopes {
+      if scope.state is :running and scope.deadline <= @tree.now {
+        @tree.registry.has_timed_out(id, scope.deadline)
+      }
+    }
+  }
+
+  // Only `cancel` and `finish` can stop a scope before its deadline.
+  claim every pub method except [cancel, finish] {
+    every id: ScopeId {
+      if (old @tree).runs_at(id, @tree.now) { @tree.registry.is_running(id) }
+    }
+  }
+
+  // Only `finish` removes a scope or changes a parent, and a deadline never moves.
+  claim every pub method except [finish] {
+    every id, scope in old @tree.registry.scopes {
+      @tree.registry.scopes.has(id)
+        and @tree.registry.scopes[id].deadline == scope.deadline
+        and @tree.family.parents.get(id) == (old @tree.family.parents).get(id)
+    }
+  }
+
   // Events leave only as the result of a poll.
   claim every pub method except [poll] {
     identical(@tree.registry.polled, old @tree.registry.polled)
@@ -95,6 +121,11 @@ pub fn Scopes.open(
   now: MonotonicTime,
   grace: Grace = 0s,
 ) -> ScopeId {
+  claim @tree.now == max(old @tree.now, now)
+  claim not (old @tree.registry).scopes.has(result)
+    and not (old @tree.registry).has_finished(result)
+  claim @tree.registry.is_running(result) and @tree.registry.scopes[result].deadline == deadline
+
   @tree.advance(now)
   @tree.add_root(deadline, grace)
 }
@@ -108,6 +139,18 @@ pub fn Scopes.open_child(
   now: MonotonicTime,
   grace: Grace = 0s,
 ) -> ScopeId fails ParentFinished {
+  claim @tree.now == max(old @tree.now, now)
+  claim fails == not (old @tree.registry).scopes.has(parent)
+  claim if succeeds {
+    @tree.family.parents.get(result) == parent
+      and @tree.registry.is_within(result, parent)
+      and @tree.registry.is_running(result) == (old @tree).runs_at(parent, now)
+  }
+
+  claim if succeeds {
+    not (old @tree.registry).scopes.has(result) and not (old @tree.registry).has_finished(result)
+  }
+
   @tree.advance(now)
   scope = @tree.registry.scopes.get(parent) else fail ParentFinished { parent }
   @tree.add_child(parent, limit.deadline(scope.deadline, @tree.now), grace)
@@ -115,6 +158,25 @@ pub fn Scopes.open_child(
 
 // Cancels a scope and its descendants. It does nothing to one that's already cancelled or finished.
 pub fn Scopes.cancel(edit self, id: ScopeId, take reason: Reason, now: MonotonicTime) {
+  claim @tree.now == max(old @tree.now, now)
+  claim every other: ScopeId {
+    @tree.registry.is_running(other)
+      == ((old @tree).runs_at(other, now) and not @tree.family.is_under(other, id))
+  }
+
+  claim every other: ScopeId {
+    if (old @tree).runs_at(other, now) and @tree.family.is_under(other, id) {
+      @tree.registry.has_reported(other, Cancellation {
+        cause: :requested(old reason),
+        origin: id,
+        at: @tree.now,
+      })
+    }
+  }
+
+  // Cancelling again changes nothing, apart from the passing of time.
+  claim if not (old @tree).runs_at(id, now) { identical(@tree, advanced(old @tree, now)) }
+
   @tree.advance(now)
   @tree.cancel(id, Cancellation { cause: :requested(reason), origin: id, at: @tree.now })
 }
@@ -123,6 +185,7 @@ pub fn Scopes.cancel(edit self, id: ScopeId, take reason: Reason, now: Monotonic
 // the scope. Call it for every scope, even a cancelled one. Returns none if the scope had already
 // finished.
 pub fn Scopes.finish(edit self, id: ScopeId, now: MonotonicTime) -> Outcome<Reason>? {
+  claim @tree.now == max(old @tree.now, now)
   claim (result is none) == not (old @tree.registry).scopes.has(id)
   claim (result is some(:in_time)) == (old @tree).runs_at(id, now)
   claim if result is not none { @tree.registry.has_finished(id) }
@@ -130,6 +193,18 @@ pub fn Scopes.finish(edit self, id: ScopeId, now: MonotonicTime) -> Outcome<Reas
     some(:in_time) => @tree.registry.reports(id).size == 0
     some(:cleaned_up(why)) | some(:overran(why)) => @tree.registry.has_reported(id, why)
     none => true
+  }
+
+  claim every other: ScopeId {
+    @tree.registry.is_running(other)
+      == ((old @tree).runs_at(other, now) and not (old @tree.family).is_under(other, id))
+  }
+
+  claim every other, scope in old @tree.registry.scopes {
+    other == id
+      or (@tree.registry.scopes.has(other)
+        and @tree.registry.scopes[other].deadline == scope.deadline
+        and @tree.family.parents.get(other) == (old @tree.family).parent_without(other, id))
   }
 
   @tree.advance(now)
@@ -143,6 +218,8 @@ pub fn Scopes.finish(edit self, id: ScopeId, now: MonotonicTime) -> Outcome<Reas
 
 // Returns what has happened since the last poll, in order.
 pub fn Scopes.poll(edit self, now: MonotonicTime) -> List<Event<Reason>> {
+  claim @tree.now == max(old @tree.now, now)
+
   // It returns every event that no earlier poll has.
   claim identical(@tree.registry.polled, old @tree.registry.polled + result)
   claim @tree.registry.events.is_empty()
@@ -161,6 +238,15 @@ pub fn Scopes.next_poll(self) -> MonotonicTime? {
 
 // Returns none if the scope has finished.
 pub fn Scopes.status(edit self, id: ScopeId, now: MonotonicTime) -> Status<Reason>? {
+  claim @tree.now == max(old @tree.now, now)
+  claim (result is not none) == @tree.registry.scopes.has(id)
+  claim if result is some(status) {
+    @tree.registry.scopes.get(id) is some(scope)
+      and identical(status.state, scope.state)
+      and status.deadline == scope.deadline
+      and status.grace_end == scope.grace_end
+  }
+
   @tree.advance(now)
   scope = try @tree.registry.scopes.get(id)
   Status { state: scope.state, deadline: scope.deadline, grace_end: scope.grace_end }
@@ -168,6 +254,9 @@ pub fn Scopes.status(edit self, id: ScopeId, now: MonotonicTime) -> Status<Reaso
 
 // How much longer a scope may work. It's 0 once the scope is cancelled or finished.
 pub fn Scopes.time_left(edit self, id: ScopeId, now: MonotonicTime) -> Duration {
+  claim @tree.now == max(old @tree.now, now)
+  claim result >= 0s and (result > 0s) == (old @tree).runs_at(id, now)
+
   @tree.advance(now)
   if @tree.registry.is_running(id) { @tree.registry.scopes[id].deadline - @tree.now } else { 0s }
 }
@@ -179,4 +268,10 @@ fn Limit.deadline(self, parent_deadline: MonotonicTime, now: MonotonicTime) -> M
     :share(share) => share.deadline(now, parent_deadline)
     :inherit => parent_deadline
   }
+}
+
+// Only claims use this.
+fn advanced<Reason: Owned + Copy>(take tree: Tree<Reason>, now: MonotonicTime) -> Tree<Reason> {
+  tree.advance(now)
+  tree
 }

@@ -269,3 +269,11 @@ pub spec fn Registry.keeps_reports_of(self, before: Registry<Reason>) -> Bool {
 pub spec fn Registry.follows(self, before: Registry<Reason>) -> Bool {
   @keeps_reports_of(before) and identical(@polled, before.polled)
 }
+
+// Whether a scope's first event says that it timed out at this deadline.
+pub spec fn Registry.has_timed_out(self, id: ScopeId, deadline: MonotonicTime) -> Bool {
+  @reports(id).size > 0
+    and @reports(id)[0].change is :cancelled(why)
+    and why.cause is :deadline
+    and why.at == deadline
+}

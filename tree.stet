@@ -27,6 +27,12 @@ pub fn Tree.advance(edit self, now: MonotonicTime) {
   claim @now == max(old @now, now) and identical(@family, old @family)
   claim @registry.has_scopes_of(old @registry)
   claim every id: ScopeId { @registry.is_running(id) == (old self).runs_at(id, now) }
+  claim every id, scope in old @registry.scopes {
+    if scope.state is :running and not @registry.is_running(id) {
+      @registry.has_timed_out(id, scope.deadline)
+    }
+  }
+
   claim every _, scope in @registry.scopes {
     if scope.due() is some(due) { due > @now }
   }
@@ -38,6 +44,11 @@ pub fn Tree.advance(edit self, now: MonotonicTime) {
     invariant @now == max(old @now, now) and identical(@family, old @family)
     invariant @registry.has_scopes_of(old @registry) and @registry.follows(old @registry)
     invariant every other: ScopeId { @runs_at(other, now) == (old self).runs_at(other, now) }
+    invariant every other, scope in old @registry.scopes {
+      if scope.state is :running and not @registry.is_running(other) {
+        @registry.has_timed_out(other, scope.deadline)
+      }
+    }
 
     match @registry.scopes[id].cancellation() {
       none => {
@@ -123,6 +134,13 @@ pub fn Tree.finish(edit self, id: ScopeId) -> Scope<Reason>? {
   claim (result is not none) == (old @registry).scopes.has(id)
   claim if result is some(scope) { identical(scope.state, (old @registry).scopes[id].state) }
   claim if result is not none { @registry.has_finished(id) }
+  claim every other, scope in old @registry.scopes {
+    other == id
+      or (@registry.scopes.has(other)
+        and @registry.scopes[other].deadline == scope.deadline
+        and @family.parents.get(other) == (old @family).parent_without(other, id))
+  }
+
   claim if (old @registry).is_running(id) { @registry.reports(id).size == 0 }
   claim every other: ScopeId {
     @registry.is_running(other)
