@@ -5,6 +5,9 @@
 
 pub module
 
+must only panic explicitly
+must terminate
+
 import ./shares
 import ./tree { Tree }
 

@@ -130,7 +130,7 @@ pub fn Registry.cancel(
   )
   claim @scopes[id].deadline == before.deadline
   claim @scopes[id].grace_end <= min(before.grace_end, grace_limit)
-  claim result or identical(self, old self)
+  claim if result { @weight() < (old self).weight() } else { identical(self, old self) }
   claim @follows(old self)
 
   scope = @scopes[id]
@@ -154,7 +154,7 @@ pub fn Registry.mark_overrun(edit self, id: ScopeId, cancellation: Cancellation<
   proved require @scopes.has(id) and identical(@scopes[id].state, :cleaning_up(cancellation))
   claim @scopes.has(id) and @keeps_others(old self, id)
   claim identical(@scopes[id], Scope { ..old @scopes[id], state: :overrun(cancellation) })
-  claim @follows(old self)
+  claim @follows(old self) and @weight() < (old self).weight()
 
   @update(id, Scope { ..@scopes[id], state: :overrun(cancellation) }, :overran)
 }
@@ -191,6 +191,7 @@ fn Registry.update(edit self, id: ScopeId, take scope: Scope<Reason>, take chang
   }
 
   claim @follows(old self)
+  claim @weight() == (old self).weight() - (old @scopes[id]).weight() + (old scope).weight()
   claim @scopes.has(id) and identical(@scopes[id], old scope) and @keeps_others(old self, id)
 
   if @scopes[id].due() is some(due) { _ = @timers.remove((due, id)) }
@@ -276,4 +277,21 @@ pub spec fn Registry.has_timed_out(self, id: ScopeId, deadline: MonotonicTime) -
     and @reports(id)[0].change is :cancelled(why)
     and why.cause is :deadline
     and why.at == deadline
+}
+
+// A number that every change to a scope makes smaller, which shows that the tree's loops end.
+pub spec fn Registry.weight(self) -> Int {
+  claim result >= 0
+
+  @scopes.values().sum(scope => scope.weight())
+}
+
+spec fn Scope.weight(self) -> Int {
+  stages_left = match @state {
+    :running => 2
+    :cleaning_up(_) => 1
+    :overrun(_) => 0
+  }
+
+  stages_left + (@grace_end - MonotonicTime.distant_past()).micros()
 }

@@ -41,6 +41,7 @@ pub fn Tree.advance(edit self, now: MonotonicTime) {
 
   // A parent is older than its children, so it goes first when they share a deadline.
   while @registry.first_timer() is some((due, id)) and due <= @now {
+    decreases @registry.weight()
     invariant @now == max(old @now, now) and identical(@family, old @family)
     invariant @registry.has_scopes_of(old @registry) and @registry.follows(old @registry)
     invariant every other: ScopeId { @runs_at(other, now) == (old self).runs_at(other, now) }
@@ -92,7 +93,11 @@ pub fn Tree.cancel(edit self, top: ScopeId, cancellation: Cancellation<Reason>) 
   }
 
   claim @registry.only_cancelled_with(cancellation, old @registry)
-  claim (old @registry).is_running(top) or identical(self, old self)
+  claim if (old @registry).is_running(top) {
+    @registry.weight() < (old @registry).weight()
+  } else {
+    identical(self, old self)
+  }
 
   proof descendants_are_within(self, top)
   if not @registry.is_running(top) { return }
@@ -101,6 +106,9 @@ pub fn Tree.cancel(edit self, top: ScopeId, cancellation: Cancellation<Reason>) 
   // scopes that were already cancelled, as long as it shortens their grace periods.
   var pending: List<ScopeId> = [top]
   while pending.pop() is some(id) {
+    decreases (@registry.weight(), pending.size)
+    invariant @registry.weight() <= (old @registry).weight()
+    invariant @registry.is_running(top) or @registry.weight() < (old @registry).weight()
     invariant @registry.has_scopes_of(old @registry) and @registry.follows(old @registry)
     invariant @registry.only_cancelled_with(cancellation, old @registry)
     invariant every waiting in pending {
