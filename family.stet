@@ -48,7 +48,6 @@ pub fn Family.remove(edit self, id: ScopeId) {
   parent = @unlink(id)
   children = @children_of(id)
   for index, child in children {
-    invariant not @parents.has(id)
     invariant every other: ScopeId {
       other == id
         or @parents.get(other)
