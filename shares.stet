@@ -11,6 +11,7 @@ pub fn Share.new(parts: Int, whole: Int) -> Share {
 
 // When this share of the time from `start` to `end` runs out, rounded down to a microsecond.
 internal fn Share.deadline(self, start: MonotonicTime, end: MonotonicTime) -> MonotonicTime {
+  claim never panics
   claim min(start, end) <= result <= end
   claim if start < end < MonotonicTime.distant_future() {
     (result - start).micros() == (end - start).micros() * @parts / @whole
