@@ -17,3 +17,16 @@
 5. A scope keeps the first reason that applied, so cancelling it again changes nothing.
 6. A scope that finished in time is never reported.
 7. A scope times out when its deadline is reached: never sooner, and never missed.
+
+## Other rules that a user would notice
+- A child that's opened in a cancelled scope is cancelled from the start, with its parent's reason,
+  and its grace period counts from the parent's cancellation. Cleanup that needs scopes of its own
+  can open a new root whose deadline is the `grace_end` that it was told.
+- A child that shares its parent's deadline times out with the parent as the origin.
+- A parent's cancellation is reported before those that it causes. Siblings come in no promised order.
+- A deadline that has already passed is accepted. The scope times out at that deadline, so some or
+  all of its grace period is already gone.
+- The children that a scope leaves behind when it finishes in time get their own grace periods, up
+  to the latest that the parent's could have ended.
+- A share is rounded down to a microsecond. Any share but 0 of a parent with no deadline has none.
+- Cancelling a finished scope does nothing.
