@@ -1,4 +1,4 @@
-import deadlines { Scopes, Share }
+import deadlines { Cancellation, Event, ScopeId, Scopes, Share }
 import ./helpers { Why, at, causes }
 
 test "limits that reach past the end of time don't wrap around" {
@@ -32,4 +32,28 @@ test "a reason that owns memory reaches each descendant" {
     expect scopes.finish(id, at(1s)) is some(:cleaned_up(why))
       and why.cause == :requested("disk 2 is full")
   }
+}
+
+test "a deadline that has already passed is kept, so some of the grace period is gone" {
+  var scopes = Scopes<Why>.new()
+  root = scopes.open(at(9s), at(5s))
+  late = scopes.open_child(root, each(:after(-2s), :at(at(3s))), at(5s), grace: 3s)
+  timeout = Cancellation<Why> { cause: :deadline, origin: late, at: at(3s) }
+  expect scopes.poll(at(5s))
+    == [Event { scope: late, change: :cancelled(timeout), grace_end: at(6s) }]
+}
+
+test "a caller that sleeps until next_poll hears of a long deadline and a long grace period" {
+  long = each(1h, 1_000_000h)
+  var scopes = Scopes<Why>.new()
+  server = scopes.open(MonotonicTime.distant_future(), at(0s))
+  backup = scopes.open_child(server, :after(long), at(0s), grace: long)
+
+  var heard = List<(MonotonicTime, ScopeId, MonotonicTime)>()
+  while scopes.next_poll() is some(wake) {
+    [event] = scopes.poll(wake) else panic("there should be one event each time")
+    heard.push((wake, event.scope, event.grace_end))
+  }
+
+  expect heard == [(at(long), backup, at(2 * long)), (at(2 * long), backup, at(2 * long))]
 }

@@ -1,20 +1,25 @@
 // Compares the package with a slow model of SPEC.md and the README. The model counts time in ticks
-// of a microsecond, visits every tick, and never discards a scope.
+// of a microsecond, visits every tick at which a limit ends, and never discards a scope.
 import deadlines {
   Cancellation, Cause, Change, Event, Limit, Outcome, ScopeId, Scopes, Share, State,
 }
-import ./helpers { Why, at }
+import ./helpers { Why }
 
-const forever = 1 << 40
+const forever = 1 << 59
 
-type Ticks = Int where 0 <= it <= 12
-type Pick = Int where 0 <= it <= 7  // Counts back from the newest scope, finished or not.
+// Every list of steps is run with each of these as its unit of time, in ticks. The first shows
+// mistakes in rounding, and the others show a rule that only holds for short times.
+const units: List<Int> = [1, 1m.micros(), (365 * 24h).micros()]
+
+type Span = Int where 0 <= it <= 12  // A number of units.
+type Pick = Int where 0 <= it <= 7   // Counts back from the newest scope, finished or not.
 type Quarters = Int where 0 <= it <= 4
-type Want = until(Ticks) | for_ticks(Ticks) | quarters(Quarters) | same
+type Timeout = Int where -2 <= it <= 12
+type Want = until(Span) | lasting(Timeout) | quarters(Quarters) | same
 
 type Action =
-  | open(Ticks?, Ticks)
-  | open_child(Pick, Want, Ticks)
+  | open(Span?, Span)
+  | open_child(Pick, Want, Span)
   | cancel(Pick, Why)
   | finish(Pick)
   | poll
@@ -36,11 +41,10 @@ data Job {
   is_finished: Bool = false,
 }
 
-type Model { jobs: List<Job> = [], tick: Int = 0, events: List<Event<Why>> = [] }
+type Model { unit: Int, jobs: List<Job> = [], tick: Int = 0, events: List<Event<Why>> = [] }
 
-fn time_of(tick: Int) -> MonotonicTime {
-  if tick >= forever { MonotonicTime.distant_future() } else { at(tick * 1us) }
-}
+// Tick 0 is halfway through time, so that the clock has room to go either way.
+fn time_of(tick: Int) -> MonotonicTime { MonotonicTime.distant_future() - (forever - tick) * 1us }
 
 fn Model.ancestors(self, index: Int) -> List<Int> {
   parent = @jobs[index].parent else return []
@@ -86,21 +90,27 @@ fn Model.stop(edit self, stop: Stop) {
 }
 
 fn Model.run_until(edit self, clock: Int) {
-  for tick in @tick..=max(@tick, clock) {
-    @tick = tick
-    for index in 0..@jobs.size {
-      if @is_running(index) and @jobs[index].deadline <= tick {
-        @stop(Stop { cause: :deadline, origin: index, tick: @jobs[index].deadline })
-      }
+  @apply_limits()
+  while @tick < clock {
+    limits = @jobs.map(job => job.deadline) + @jobs.map(job => job.grace_end)
+    @tick = min(clock, limits.filter(tick => tick > @tick).min() else clock)
+    @apply_limits()
+  }
+}
 
-      edit job = @jobs[index]
-      if job.stop is not none
-          and job.grace_end <= tick
-          and not job.is_overrun
-          and not job.is_finished {
-        job.is_overrun = true
-        @events.push(Event { scope: job.id, change: :overran, grace_end: time_of(job.grace_end) })
-      }
+fn Model.apply_limits(edit self) {
+  for index in 0..@jobs.size {
+    if @is_running(index) and @jobs[index].deadline <= @tick {
+      @stop(Stop { cause: :deadline, origin: index, tick: @jobs[index].deadline })
+    }
+
+    edit job = @jobs[index]
+    if job.stop is not none
+        and job.grace_end <= @tick
+        and not job.is_overrun
+        and not job.is_finished {
+      job.is_overrun = true
+      @events.push(Event { scope: job.id, change: :overran, grace_end: time_of(job.grace_end) })
     }
   }
 }
@@ -108,8 +118,8 @@ fn Model.run_until(edit self, clock: Int) {
 fn Model.open_child(edit self, id: ScopeId, index: Int, want: Want, clock: Int, grace: Int) {
   parent = @jobs[index]
   wanted = match want {
-    :until(ticks) => clock + ticks - 2
-    :for_ticks(ticks) => @tick + ticks
+    :until(span) => clock + (span - 2) * @unit
+    :lasting(timeout) => @tick + timeout * @unit
     :quarters(parts) if parts > 0 and parent.deadline == forever => forever
     :quarters(parts) => @tick + max(parent.deadline - @tick, 0) * parts / 4
     :same => forever
@@ -139,10 +149,10 @@ fn Model.picked(self, pick: Pick) -> Int? {
   if @jobs.is_empty() { none } else { @jobs.size - 1 - pick % @jobs.size }
 }
 
-fn limit_of(want: Want, clock: Int) -> Limit {
+fn limit_of(want: Want, clock: Int, unit: Int) -> Limit {
   match want {
-    :until(ticks) => :at(time_of(clock + ticks - 2))
-    :for_ticks(ticks) => :after(ticks * 1us)
+    :until(span) => :at(time_of(clock + (span - 2) * unit))
+    :lasting(timeout) => :after(timeout * unit * 1us)
     :quarters(parts) => :share(Share(parts, 4))
     :same => :inherit
   }
@@ -153,8 +163,9 @@ fn act(edit scopes: Scopes<Why>, edit model: Model, action: Action, clock: Int) 
   now = time_of(clock)
   model.run_until(clock)
   match action {
-    :open(ticks, grace) => {
-      deadline = ticks.map(n => clock + 3 * n - 2) else forever
+    :open(span, grace_span) => {
+      deadline = span.map(n => clock + (3 * n - 2) * model.unit) else forever
+      grace = grace_span * model.unit
       id = scopes.open(time_of(deadline), now, grace * 1us)
       expect model.jobs.all(job => job.id != id)
       model.jobs.push(Job {
@@ -165,10 +176,12 @@ fn act(edit scopes: Scopes<Why>, edit model: Model, action: Action, clock: Int) 
         grace_end: min(deadline + grace, forever),
       })
     }
-    :open_child(pick, want, grace) => {
+    :open_child(pick, want, grace_span) => {
       index = model.picked(pick) else return act(edit scopes, edit model, :poll, clock)
       parent = model.jobs[index]
-      id = scopes.open_child(parent.id, limit_of(want, clock), now, grace * 1us) catch _ {
+      limit = limit_of(want, clock, model.unit)
+      grace = grace_span * model.unit
+      id = scopes.open_child(parent.id, limit, now, grace * 1us) catch _ {
         expect parent.is_finished
         return
       }
@@ -228,23 +241,25 @@ fn expect_same_state(take scopes: Scopes<Why>, take model: Model) {
 }
 
 fn compare(steps: [Step]) {
-  var scopes = Scopes<Why>.new(), model = Model {}, clock = 0
-  act(edit scopes, edit model, :poll, clock)
-  for step in steps {
-    clock += step.jump
-    act(edit scopes, edit model, step.action, clock)
-    expect_same_state(scopes, model)
-  }
+  for unit in units {
+    var scopes = Scopes<Why>.new(), model = Model { unit }, clock = 0
+    act(edit scopes, edit model, :poll, clock)
+    for step in steps {
+      clock += step.jump * unit
+      act(edit scopes, edit model, step.action, clock)
+      expect_same_state(scopes, model)
+    }
 
-  act(edit scopes, edit model, :poll, clock + 60)
+    act(edit scopes, edit model, :poll, clock + 60 * unit)
+  }
 }
 
 test "the package agrees with the model" (steps: List<Step>) { compare(steps) }
 
 // Random steps seldom build a deep tree before it times out, so this starts with one.
 test "the package agrees with the model on a grown tree" (
-  children: [(Pick, Want, Ticks); 8],
-  grace: Ticks,
+  children: [(Pick, Want, Span); 8],
+  grace: Span,
   steps: List<Step>,
 ) {
   var start: List<Step> = [Step { jump: 0, action: :open(12, grace) }]
