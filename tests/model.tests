@@ -41,7 +41,13 @@ data Job {
   is_finished: Bool = false,
 }
 
-type Model { unit: Int, jobs: List<Job> = [], tick: Int = 0, events: List<Event<Why>> = [] }
+type Model {
+  unit: Int,
+  jobs: List<Job> = [],
+  tick: Int = 0,
+  events: List<Event<Why>> = [],
+  batch_ends: Set<Int> = Set(),  // How many events there were after each action and each tick.
+}
 
 // Tick 0 is halfway through time, so that the clock has room to go either way.
 fn time_of(tick: Int) -> MonotonicTime { MonotonicTime.distant_future() - (forever - tick) * 1us }
@@ -99,6 +105,7 @@ fn Model.run_until(edit self, clock: Int) {
 }
 
 fn Model.apply_limits(edit self) {
+  @batch_ends.add(@events.size)
   for index in 0..@jobs.size {
     if @is_running(index) and @jobs[index].deadline <= @tick {
       @stop(Stop { cause: :deadline, origin: index, tick: @jobs[index].deadline })
@@ -113,6 +120,8 @@ fn Model.apply_limits(edit self) {
       @events.push(Event { scope: job.id, change: :overran, grace_end: time_of(job.grace_end) })
     }
   }
+
+  @batch_ends.add(@events.size)
 }
 
 fn Model.open_child(edit self, id: ScopeId, index: Int, want: Want, clock: Int, grace: Int) {
@@ -205,9 +214,19 @@ fn act(edit scopes: Scopes<Why>, edit model: Model, action: Action, clock: Int) 
 
       // The sort is stable, so each scope's own events have to be in the same order.
       expect events.sorted_by(event => event.scope) == model.events.sorted_by(event => event.scope)
+      expect_batches_in_order(model, events)
       expect_parents_first(model, events)
       model.events = []
+      model.batch_ends = Set()
     }
+  }
+}
+
+// What one action or one tick brings about comes before whatever a later one does.
+fn expect_batches_in_order(model: Model, events: [Event<Why>]) {
+  for end in model.batch_ends {
+    expect events[..end].sorted_by(event => event.scope)
+      == model.events[..end].sorted_by(event => event.scope)
   }
 }
 
