@@ -74,6 +74,8 @@ takes a few seconds, and about 350 MB if all are open at once.
 ## What's proved
 - A child's deadline never falls after its parent's, and its grace period never ends after its
   parent's does. Once a parent finishes, the nearest unfinished ancestor takes its place.
+- A child gets exactly the deadline that its limit asks for, or its parent's if that's earlier, and
+  a deadline never moves. `time_left` is the time until then, or 0 once the scope has stopped.
 - Cancelling or finishing a scope stops every running descendant. No other scope stops before its
   deadline, and the first call that's given a time at or past a running scope's deadline times it out.
 - Each cancellation is reported exactly once, by `poll`. A deadline that has been reached comes
@@ -84,7 +86,6 @@ takes a few seconds, and about 350 MB if all are open at once.
 
 The proofs are checked for reasons of type Int and for those of the examples.
 
-These are only tested, mostly against a slow model in tests/model.tests: which deadline a limit
-gives, the exact end of a grace period and the `grace_end` in an event, the `:grace_shortened` and
+These are only tested, mostly against a slow model in tests/model.tests: the exact end of a grace period and the `grace_end` in an event, the `:grace_shortened` and
 `:overran` events, the reason given to a child that's left behind or opened in a cancelled parent,
-the order of events, the amount that `time_left` returns, and `next_poll`.
+the order of events, and `next_poll`.

@@ -128,6 +128,7 @@ pub fn Scopes.open(
   claim not (old @tree.registry).scopes.has(result)
     and not (old @tree.registry).has_finished(result)
   claim @tree.registry.is_running(result) and @tree.registry.scopes[result].deadline == deadline
+  claim not @tree.family.parents.has(result)
 
   @tree.advance(now)
   @tree.add_root(deadline, grace)
@@ -152,6 +153,14 @@ pub fn Scopes.open_child(
 
   claim if succeeds {
     not (old @tree.registry).scopes.has(result) and not (old @tree.registry).has_finished(result)
+  }
+
+  claim if succeeds {
+    limit.gives(
+      @tree.registry.scopes[result].deadline,
+      @tree.registry.scopes[parent].deadline,
+      @tree.now,
+    )
   }
 
   @tree.advance(now)
@@ -259,6 +268,7 @@ pub fn Scopes.status(edit self, id: ScopeId, now: MonotonicTime) -> Status<Reaso
 pub fn Scopes.time_left(edit self, id: ScopeId, now: MonotonicTime) -> Duration {
   claim @tree.now == max(old @tree.now, now)
   claim result >= 0s and (result > 0s) == (old @tree).runs_at(id, now)
+  claim if result > 0s { result == @tree.registry.scopes[id].deadline - @tree.now }
 
   @tree.advance(now)
   if @tree.registry.is_running(id) { @tree.registry.scopes[id].deadline - @tree.now } else { 0s }
@@ -270,6 +280,25 @@ fn Limit.deadline(self, parent_deadline: MonotonicTime, now: MonotonicTime) -> M
     :after(timeout) => now + timeout
     :share(share) => share.deadline(now, parent_deadline)
     :inherit => parent_deadline
+  }
+}
+
+// Whether this is the deadline that a child should get, if it's opened now with this limit.
+spec fn Limit.gives(
+  self,
+  deadline: MonotonicTime,
+  parent_deadline: MonotonicTime,
+  now: MonotonicTime,
+) -> Bool {
+  match self {
+    :at(wanted) => deadline == min(wanted, parent_deadline)
+    :after(timeout) => deadline == min(now + timeout, parent_deadline)
+    :share(_) if parent_deadline <= now => deadline == parent_deadline
+    :share(share) if share.parts == 0 => deadline == now
+    :share(_) if parent_deadline == MonotonicTime.distant_future() => deadline == parent_deadline
+    :share(share) =>
+      (deadline - now).micros() == (parent_deadline - now).micros() * share.parts / share.whole
+    :inherit => deadline == parent_deadline
   }
 }
 

@@ -5,6 +5,7 @@ pub data Share { parts: Int, whole: Int } where 0 <= parts <= whole and whole >=
 
 pub fn Share.new(parts: Int, whole: Int) -> Share {
   require 0 <= parts <= whole and whole >= 1
+  claim result.parts == parts and result.whole == whole
 
   Share { parts, whole }
 }
