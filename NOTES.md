@@ -17,11 +17,13 @@
 5. A scope keeps the first reason that applied, so cancelling it again changes nothing.
 6. A scope that finished in time is never reported.
 7. A scope times out when its deadline is reached: never sooner, and never missed.
+8. A scope gets all the grace that it asked for, unless an ancestor's grace period ends sooner.
 
 ## Other rules that a user would notice
 - A child that's opened in a cancelled scope is cancelled from the start, with its parent's reason,
-  and its grace period counts from the parent's cancellation. Cleanup that needs scopes of its own
-  can open a new root whose deadline is the `grace_end` that it was told.
+  and its grace period counts from the parent's cancellation, or from its own deadline if that's
+  earlier. Cleanup that needs scopes of its own can open a new root whose deadline is the
+  `grace_end` that it was told.
 - A child that shares its parent's deadline times out with the parent as the origin.
 - A parent's cancellation is reported before those that it causes. Siblings come in no promised order.
 - A deadline that has already passed is accepted. The scope times out at that deadline, so some or

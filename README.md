@@ -76,6 +76,9 @@ takes a few seconds, and about 350 MB if all are open at once.
   parent's does. Once a parent finishes, the nearest unfinished ancestor takes its place.
 - A child gets exactly the deadline that its limit asks for, or its parent's if that's earlier, and
   a deadline never moves. `time_left` is the time until then, or 0 once the scope has stopped.
+- A scope gets all the grace that it asked for, counted from its cancellation, unless its parent's
+  grace period ends sooner, and then it gets until that end. Only `cancel` and `finish` can bring
+  an end forward.
 - Cancelling or finishing a scope stops every running descendant. No other scope stops before its
   deadline, and the first call that's given a time at or past a running scope's deadline times it out.
 - Each cancellation is reported exactly once, by `poll`. A deadline that has been reached comes
@@ -86,6 +89,6 @@ takes a few seconds, and about 350 MB if all are open at once.
 
 The proofs are checked for reasons of type Int and for those of the examples.
 
-These are only tested, mostly against a slow model in tests/model.tests: the exact end of a grace period and the `grace_end` in an event, the `:grace_shortened` and
+These are only tested, mostly against a slow model in tests/model.tests: the `grace_end` in an event, the `:grace_shortened` and
 `:overran` events, the reason given to a child that's left behind or opened in a cancelled parent,
 the order of events, and `next_poll`.

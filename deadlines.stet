@@ -101,11 +101,17 @@ pub type Scopes<Reason: Owned + Copy> { tree: Tree<Reason> }
     }
   }
 
-  // Only `finish` removes a scope or changes a parent, and a deadline never moves.
+  // Only `cancel` and `finish` can bring the end of a grace period forward. A timeout never does.
+  claim every pub method except [cancel, finish] {
+    @tree.registry.keeps_grace_ends_of(old @tree.registry)
+  }
+
+  // Only `finish` removes a scope or changes a parent. A scope's deadline and grace never change.
   claim every pub method except [finish] {
     every id, scope in old @tree.registry.scopes {
       @tree.registry.scopes.has(id)
         and @tree.registry.scopes[id].deadline == scope.deadline
+        and @tree.registry.scopes[id].grace == scope.grace
         and @tree.family.parents.get(id) == (old @tree.family.parents).get(id)
     }
   }
@@ -129,6 +135,8 @@ pub fn Scopes.open(
     and not (old @tree.registry).has_finished(result)
   claim @tree.registry.is_running(result) and @tree.registry.scopes[result].deadline == deadline
   claim not @tree.family.parents.has(result)
+  claim @tree.registry.scopes[result].grace == grace
+    and @tree.registry.scopes[result].grace_end == deadline + grace
 
   @tree.advance(now)
   @tree.add_root(deadline, grace)
@@ -163,6 +171,13 @@ pub fn Scopes.open_child(
     )
   }
 
+  // It gets all the grace that it asks for, unless its parent's ends sooner.
+  claim if succeeds {
+    child = @tree.registry.scopes[result]
+    child.grace == grace
+      and child.grace_end == min(child.full_grace_end(), @tree.registry.scopes[parent].grace_end)
+  }
+
   @tree.advance(now)
   scope = @tree.registry.scopes.get(parent) else fail ParentFinished { parent }
   @tree.add_child(parent, limit.deadline(scope.deadline, @tree.now), grace)
@@ -184,6 +199,16 @@ pub fn Scopes.cancel(edit self, id: ScopeId, take reason: Reason, now: Monotonic
         at: @tree.now,
       })
     }
+  }
+
+  claim @tree.gives_grace_due(old @tree.registry)
+
+  // Being cancelled early doesn't cost a scope any of its time to clean up.
+  claim if (old @tree).runs_at(id, now) {
+    before = old @tree.registry.scopes
+    end = @tree.registry.scopes[id].grace_end
+    end == @tree.now + before[id].grace
+      or (@tree.family.parents.get(id) is some(parent) and end == before[parent].grace_end)
   }
 
   // Cancelling again changes nothing, apart from the passing of time.
@@ -216,8 +241,11 @@ pub fn Scopes.finish(edit self, id: ScopeId, now: MonotonicTime) -> Outcome<Reas
     other == id
       or (@tree.registry.scopes.has(other)
         and @tree.registry.scopes[other].deadline == scope.deadline
+        and @tree.registry.scopes[other].grace == scope.grace
         and @tree.family.parents.get(other) == (old @tree.family).parent_without(other, id))
   }
+
+  claim @tree.gives_grace_due(old @tree.registry)
 
   @tree.advance(now)
   scope = try @tree.finish(id)

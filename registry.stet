@@ -28,6 +28,15 @@ pub fn Scope.cancellation(self) -> Cancellation<Reason>? {
   }
 }
 
+// When the scope's grace period would end if no ancestor limited it. It starts at the deadline, or
+// at the cancellation if that's earlier.
+pub spec fn Scope.full_grace_end(self) -> MonotonicTime {
+  match @state {
+    :running => @deadline + @grace
+    :cleaning_up(why) | :overrun(why) => min(why.at, @deadline) + @grace
+  }
+}
+
 pub type Registry<Reason: Owned + Copy> {
   pub readonly scopes: Map<ScopeId, Scope<Reason>>,
   pub readonly events: List<Event<Reason>>,
@@ -36,6 +45,7 @@ pub type Registry<Reason: Owned + Copy> {
   pub readonly polled: ProofOnly<List<Event<Reason>>>,  // Every event that has been taken.
 }
   claim every id, _ in @scopes { id.number < @next_number }
+  claim every _, scope in @scopes { scope.grace_end <= scope.full_grace_end() }
 
   // Nothing is reported about a scope until it's cancelled. That's then its first event, and no
   // later one is a cancellation.
@@ -128,8 +138,9 @@ pub fn Registry.cancel(
     @scopes[id].state,
     if before.state is :running { :cleaning_up(cancellation) } else { before.state },
   )
-  claim @scopes[id].deadline == before.deadline
-  claim @scopes[id].grace_end <= min(before.grace_end, grace_limit)
+  claim @scopes[id].deadline == before.deadline and @scopes[id].grace == before.grace
+  claim @scopes[id].grace_end
+    == min(min(before.grace_end, grace_limit), @scopes[id].full_grace_end())
   claim if result { @weight() < (old self).weight() } else { identical(self, old self) }
   claim @follows(old self)
 
@@ -184,6 +195,7 @@ pub fn Registry.take_events(edit self) -> List<Event<Reason>> {
 // Replaces a scope, moves its timer and reports the change.
 fn Registry.update(edit self, id: ScopeId, take scope: Scope<Reason>, take change: Change<Reason>) {
   proved require @scopes.has(id) and scope.state is not :running
+  proved require scope.grace_end <= scope.full_grace_end()
   proved require match change {
     :cancelled(cancellation) =>
       @is_running(id) and identical(scope.cancellation(), some(cancellation))
@@ -207,11 +219,18 @@ pub spec fn Registry.keeps_others(self, before: Registry<Reason>, changed: Scope
   }
 }
 
-// Whether no scope has come or gone, no deadline has moved and no grace period has grown.
+// Whether no scope has come or gone, no deadline or grace has changed, and no grace end is later.
 pub spec fn Registry.has_scopes_of(self, before: Registry<Reason>) -> Bool {
   (every id: ScopeId { @scopes.has(id) == before.scopes.has(id) }) and every id, scope in @scopes {
-    scope.deadline == before.scopes[id].deadline and scope.grace_end <= before.scopes[id].grace_end
+    scope.deadline == before.scopes[id].deadline
+      and scope.grace == before.scopes[id].grace
+      and scope.grace_end <= before.scopes[id].grace_end
   }
+}
+
+// Whether every scope that there was is still there, and its grace period ends when it did.
+pub spec fn Registry.keeps_grace_ends_of(self, before: Registry<Reason>) -> Bool {
+  every id, scope in before.scopes { @scopes.has(id) and @scopes[id].grace_end == scope.grace_end }
 }
 
 // Whether each scope is in the state that it was, or else was running and has this cancellation.

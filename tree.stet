@@ -15,6 +15,21 @@ pub type Tree<Reason: Owned + Copy> {
     parent.number < child.number and @registry.scopes.has(child) and @registry.scopes.has(parent)
   }
   claim every child, parent in @family.parents { @registry.is_within(child, parent) }
+
+  // A running scope has all of its grace period still to come, as far as its parent's allows.
+  claim every id, scope in @registry.scopes {
+    if scope.state is :running and not @family.parents.has(id) {
+      scope.grace_end == scope.full_grace_end()
+    }
+  }
+
+  claim every child, parent in @family.parents {
+    if @registry.is_running(child) {
+      @registry.scopes[child].grace_end
+        == min(@registry.scopes[child].full_grace_end(), @registry.scopes[parent].grace_end)
+    }
+  }
+
   claim every pub method except [take_events] { @registry.follows(old @registry) }
 
 pub fn Tree.new() -> Tree<Reason> {
@@ -25,7 +40,7 @@ pub fn Tree.new() -> Tree<Reason> {
 // backwards, the tree stays at the latest time that it was given.
 pub fn Tree.advance(edit self, now: MonotonicTime) {
   claim @now == max(old @now, now) and identical(@family, old @family)
-  claim @registry.has_scopes_of(old @registry)
+  claim @registry.has_scopes_of(old @registry) and @registry.keeps_grace_ends_of(old @registry)
   claim every id: ScopeId { @registry.is_running(id) == (old self).runs_at(id, now) }
   claim every id, scope in old @registry.scopes {
     if scope.state is :running and not @registry.is_running(id) {
@@ -44,6 +59,7 @@ pub fn Tree.advance(edit self, now: MonotonicTime) {
     decreases @registry.weight()
     invariant @now == max(old @now, now) and identical(@family, old @family)
     invariant @registry.has_scopes_of(old @registry) and @registry.follows(old @registry)
+    invariant @registry.keeps_grace_ends_of(old @registry)
     invariant every other: ScopeId { @runs_at(other, now) == (old self).runs_at(other, now) }
     invariant every other, scope in old @registry.scopes {
       if scope.state is :running and not @registry.is_running(other) {
@@ -93,6 +109,15 @@ pub fn Tree.cancel(edit self, top: ScopeId, cancellation: Cancellation<Reason>) 
   }
 
   claim @registry.only_cancelled_with(cancellation, old @registry)
+  claim @gives_grace_due(old @registry)
+
+  claim every id: ScopeId {
+    @family.is_under(id, top) or identical(@registry.scopes.get(id), (old @registry).scopes.get(id))
+  }
+
+  // Every scope has already allowed for a timeout.
+  spec is_timeout = old @registry.scopes.get(top) is some(it) and it.deadline <= cancellation.at
+  claim if is_timeout { @registry.keeps_grace_ends_of(old @registry) }
   claim if (old @registry).is_running(top) {
     @registry.weight() < (old @registry).weight()
   } else {
@@ -122,7 +147,24 @@ pub fn Tree.cancel(edit self, top: ScopeId, cancellation: Cancellation<Reason>) 
 
     invariant every other: ScopeId {
       @family.is_under(other, top)
-        or @registry.is_running(other) == (old @registry).is_running(other)
+        or identical(@registry.scopes.get(other), (old @registry).scopes.get(other))
+    }
+
+    invariant every other, scope in @registry.scopes {
+      if scope.state is :running { identical(scope, (old @registry).scopes[other]) }
+    }
+
+    invariant if is_timeout { @registry.keeps_grace_ends_of(old @registry) }
+    invariant every other, scope in @registry.scopes {
+      @family.parents.has(other)
+        or scope.grace_end >= min((old @registry).scopes[other].grace_end, scope.full_grace_end())
+    }
+
+    invariant every child, parent in @family.parents {
+      @registry.scopes[child].grace_end >= min(
+        min((old @registry).scopes[child].grace_end, @registry.scopes[child].full_grace_end()),
+        @registry.scopes[parent].grace_end,
+      )
     }
 
     grace_limit = match @family.parents.get(id) {
@@ -146,14 +188,51 @@ pub fn Tree.finish(edit self, id: ScopeId) -> Scope<Reason>? {
     other == id
       or (@registry.scopes.has(other)
         and @registry.scopes[other].deadline == scope.deadline
+        and @registry.scopes[other].grace == scope.grace
         and @family.parents.get(other) == (old @family).parent_without(other, id))
   }
+
+  claim @gives_grace_due(old @registry)
 
   claim if (old @registry).is_running(id) { @registry.reports(id).size == 0 }
   claim every other: ScopeId {
     @registry.is_running(other)
       == ((old @registry).is_running(other) and not (old @family).is_under(other, id))
   }
+
+  @cancel_children(id)
+  prove every child, parent in @family.parents {
+    if parent == id {
+      not @registry.is_running(child)
+        and @registry.scopes[child].grace_end
+          == min((old @registry).scopes[child].grace_end, @registry.scopes[child].full_grace_end())
+    }
+  }
+
+  spec before = self
+  @family.remove(id)
+  prove every child, parent in @family.parents {
+    child != id and parent != id and before.registry.is_within(child, parent)
+  }
+
+  prove every child, parent in @family.parents {
+    before.family.parents.get(child) == parent or before.family.parents.get(child) == id
+  }
+
+  @registry.remove(id)
+}
+
+// Cancels whatever is still running inside a scope that's about to finish.
+fn Tree.cancel_children(edit self, id: ScopeId) {
+  claim @now == old @now and identical(@family, old @family)
+  claim @registry.has_scopes_of(old @registry) and @registry.follows(old @registry)
+  claim identical(@registry.scopes.get(id), (old @registry).scopes.get(id))
+  claim every other: ScopeId {
+    @registry.is_running(other)
+      == ((old @registry).is_running(other) and (other == id or not @family.is_under(other, id)))
+  }
+
+  claim @gives_grace_due(old @registry)
 
   cancellation = Cancellation<Reason> { cause: :parent_finished, origin: id, at: @now }
   children = @family.children_of(id)
@@ -166,6 +245,9 @@ pub fn Tree.finish(edit self, id: ScopeId) -> Scope<Reason>? {
       (other != id and @family.is_under(other, id))
         or @registry.is_running(other) == (old @registry).is_running(other)
     }
+
+    invariant identical(@registry.scopes.get(id), (old @registry).scopes.get(id))
+    invariant @gives_grace_due(old @registry)
 
     prove every other: ScopeId {
       if @family.is_under(other, child) { other != id and @family.is_under(other, id) }
@@ -181,14 +263,6 @@ pub fn Tree.finish(edit self, id: ScopeId) -> Scope<Reason>? {
   } by {
     stops_with_children(self, other, id)
   }
-
-  spec before = self
-  @family.remove(id)
-  prove every child, parent in @family.parents {
-    child != id and parent != id and before.registry.is_within(child, parent)
-  }
-
-  @registry.remove(id)
 }
 
 pub fn Tree.take_events(edit self) -> List<Event<Reason>> {
@@ -196,6 +270,22 @@ pub fn Tree.take_events(edit self) -> List<Event<Reason>> {
   claim identical(@registry.polled, old @registry.polled + result) and @registry.events.is_empty()
 
   @registry.take_events()
+}
+
+// Whether each grace period ends when it did before, unless the scope's own cancellation or its
+// parent's grace period calls for an earlier end, in which case it ends just then.
+pub spec fn Tree.gives_grace_due(self, before: Registry<Reason>) -> Bool {
+  (every id, scope in @registry.scopes {
+    before.scopes.has(id)
+      and (@family.parents.has(id)
+        or scope.grace_end == min(before.scopes[id].grace_end, scope.full_grace_end()))
+  })
+    and every child, parent in @family.parents {
+      @registry.scopes[child].grace_end == min(
+        min(before.scopes[child].grace_end, @registry.scopes[child].full_grace_end()),
+        @registry.scopes[parent].grace_end,
+      )
+    }
 }
 
 // Whether a scope is running, and will still be once the tree has been given this time.
