@@ -89,7 +89,7 @@ pub type Scopes<Reason: Owned + Copy> { tree: Tree<Reason> }
   claim every pub method except [next_poll] {
     every id, scope in old @tree.registry.scopes {
       if scope.state is :running and scope.deadline <= @tree.now {
-        @tree.registry.has_timed_out(id, scope.deadline)
+        @tree.registry.has_timed_out(id, scope)
       }
     }
   }
@@ -116,9 +116,10 @@ pub type Scopes<Reason: Owned + Copy> { tree: Tree<Reason> }
     }
   }
 
-  // Events leave only as the result of a poll.
+  // Events leave only as the result of a poll, and don't change while they wait.
   claim every pub method except [poll] {
     identical(@tree.registry.polled, old @tree.registry.polled)
+      and (old @tree.registry.events).is_prefix_of(@tree.registry.events)
   }
 
 pub fn Scopes.new() -> Scopes<Reason> { Scopes { tree: Tree.new() } }
@@ -229,6 +230,7 @@ pub fn Scopes.finish(edit self, id: ScopeId, now: MonotonicTime) -> Outcome<Reas
   claim match result {
     some(:in_time) => @tree.registry.reports(id).size == 0
     some(:cleaned_up(why)) | some(:overran(why)) => @tree.registry.has_reported(id, why)
+      and @tree.registry.last_reported_end(id) == (old @tree.registry).scopes[id].grace_end
     none => true
   }
 
@@ -262,7 +264,19 @@ pub fn Scopes.poll(edit self, now: MonotonicTime) -> List<Event<Reason>> {
 
   // It returns every event that no earlier poll has.
   claim identical(@tree.registry.polled, old @tree.registry.polled + result)
-  claim @tree.registry.events.is_empty()
+  claim @tree.registry.events.is_empty() and (old @tree.registry.events).is_prefix_of(result)
+
+  // A caller that acts on each scope's latest event has the right end for its grace period, and
+  // never lets a child clean up for longer than its parent.
+  claim every id, scope in @tree.registry.scopes {
+    if scope.state is not :running { @tree.registry.last_reported_end(id) == scope.grace_end }
+  }
+
+  claim every child, parent in @tree.family.parents {
+    if @tree.registry.last_reported_end(parent) is some(limit) {
+      @tree.registry.last_reported_end(child) is some(end) and end <= limit
+    }
+  }
 
   @tree.advance(now)
   @tree.take_events()

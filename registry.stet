@@ -59,6 +59,13 @@ pub type Registry<Reason: Owned + Copy> {
     @reports(id).count(event => event.change is :cancelled(_)) <= 1
   }
 
+  // A cancelled scope's latest event gives the end of its grace period, and each event after its
+  // first says whether that end has moved.
+  claim every id, scope in @scopes {
+    if scope.state is not :running { @last_reported_end(id) == scope.grace_end }
+  }
+  claim every id: ScopeId { is_consistent(@reports(id)) }
+
   // The timers are exactly those that the scopes need.
   claim @timers.is_valid()
   claim every id, scope in @scopes {
@@ -141,6 +148,7 @@ pub fn Registry.cancel(
   claim @scopes[id].deadline == before.deadline and @scopes[id].grace == before.grace
   claim @scopes[id].grace_end
     == min(min(before.grace_end, grace_limit), @scopes[id].full_grace_end())
+  claim if before.state is :running { @first_reported_end(id) == @scopes[id].grace_end }
   claim if result { @weight() < (old self).weight() } else { identical(self, old self) }
   claim @follows(old self)
 
@@ -202,7 +210,11 @@ fn Registry.update(edit self, id: ScopeId, take scope: Scope<Reason>, take chang
     else => identical(scope.cancellation(), @scopes[id].cancellation())
   }
 
+  proved require if change is :grace_shortened { scope.grace_end < @scopes[id].grace_end }
+  proved require if change is :overran { scope.grace_end == @scopes[id].grace_end }
+
   claim @follows(old self)
+  claim if (old self).is_running(id) { @first_reported_end(id) == (old scope).grace_end }
   claim @weight() == (old self).weight() - (old @scopes[id]).weight() + (old scope).weight()
   claim @scopes.has(id) and identical(@scopes[id], old scope) and @keeps_others(old self, id)
 
@@ -265,6 +277,28 @@ pub spec fn Registry.has_reported(self, id: ScopeId, cancellation: Cancellation<
   @reports(id).size > 0 and identical(@reports(id)[0].change, :cancelled(cancellation))
 }
 
+// The `grace_end` in a scope's first event.
+pub spec fn Registry.first_reported_end(self, id: ScopeId) -> MonotonicTime? {
+  if @reports(id).size > 0 { @reports(id)[0].grace_end } else { none }
+}
+
+// The `grace_end` in a scope's latest event.
+pub spec fn Registry.last_reported_end(self, id: ScopeId) -> MonotonicTime? {
+  reports = @reports(id)
+  if reports.size > 0 { reports[reports.size - 1].grace_end } else { none }
+}
+
+// Whether one scope's events agree with each other on when its grace period ends.
+spec fn is_consistent<Reason: Owned + Copy>(reports: [Event<Reason>]) -> Bool {
+  every i in 1..reports.size {
+    if reports[i].change is :grace_shortened {
+      reports[i].grace_end < reports[i - 1].grace_end
+    } else {
+      reports[i].grace_end == reports[i - 1].grace_end
+    }
+  }
+}
+
 pub spec fn Registry.has_finished(self, id: ScopeId) -> Bool {
   id.number < @next_number and not @scopes.has(id)
 }
@@ -285,17 +319,20 @@ pub spec fn Registry.keeps_reports_of(self, before: Registry<Reason>) -> Bool {
     }
 }
 
-// The same, where nothing has been polled in between.
+// The same, where nothing has been polled in between, so the events that were waiting still are.
 pub spec fn Registry.follows(self, before: Registry<Reason>) -> Bool {
-  @keeps_reports_of(before) and identical(@polled, before.polled)
+  @keeps_reports_of(before)
+    and identical(@polled, before.polled)
+    and before.events.is_prefix_of(@events)
 }
 
-// Whether a scope's first event says that it timed out at this deadline.
-pub spec fn Registry.has_timed_out(self, id: ScopeId, deadline: MonotonicTime) -> Bool {
+// Whether a scope's first event says that it timed out, with the limits that it had while running.
+pub spec fn Registry.has_timed_out(self, id: ScopeId, scope: Scope<Reason>) -> Bool {
   @reports(id).size > 0
     and @reports(id)[0].change is :cancelled(why)
     and why.cause is :deadline
-    and why.at == deadline
+    and why.at == scope.deadline
+    and @first_reported_end(id) == scope.grace_end
 }
 
 // A number that every change to a scope makes smaller, which shows that the tree's loops end.

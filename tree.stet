@@ -44,7 +44,7 @@ pub fn Tree.advance(edit self, now: MonotonicTime) {
   claim every id: ScopeId { @registry.is_running(id) == (old self).runs_at(id, now) }
   claim every id, scope in old @registry.scopes {
     if scope.state is :running and not @registry.is_running(id) {
-      @registry.has_timed_out(id, scope.deadline)
+      @registry.has_timed_out(id, scope)
     }
   }
 
@@ -63,14 +63,26 @@ pub fn Tree.advance(edit self, now: MonotonicTime) {
     invariant every other: ScopeId { @runs_at(other, now) == (old self).runs_at(other, now) }
     invariant every other, scope in old @registry.scopes {
       if scope.state is :running and not @registry.is_running(other) {
-        @registry.has_timed_out(other, scope.deadline)
+        @registry.has_timed_out(other, scope)
       }
     }
 
     match @registry.scopes[id].cancellation() {
       none => {
         proof descendants_are_within(self, id)
+        spec before = @registry
         @cancel(id, Cancellation { cause: :deadline, origin: id, at: due })
+        prove every other, scope in before.scopes {
+          if scope.state is :running and not @registry.is_running(other) {
+            scope.deadline == due and @registry.has_timed_out(other, scope)
+          }
+        }
+
+        prove every other, scope in old @registry.scopes {
+          if scope.state is :running and not before.is_running(other) {
+            @registry.has_timed_out(other, scope)
+          }
+        }
       }
       some(cancellation) => @registry.mark_overrun(id, cancellation)
     }
@@ -118,6 +130,12 @@ pub fn Tree.cancel(edit self, top: ScopeId, cancellation: Cancellation<Reason>) 
   // Every scope has already allowed for a timeout.
   spec is_timeout = old @registry.scopes.get(top) is some(it) and it.deadline <= cancellation.at
   claim if is_timeout { @registry.keeps_grace_ends_of(old @registry) }
+  claim every id, scope in old @registry.scopes {
+    if is_timeout and scope.state is :running and not @registry.is_running(id) {
+      @registry.first_reported_end(id) == scope.grace_end
+    }
+  }
+
   claim if (old @registry).is_running(top) {
     @registry.weight() < (old @registry).weight()
   } else {
@@ -155,6 +173,12 @@ pub fn Tree.cancel(edit self, top: ScopeId, cancellation: Cancellation<Reason>) 
     }
 
     invariant if is_timeout { @registry.keeps_grace_ends_of(old @registry) }
+    invariant every other, scope in old @registry.scopes {
+      if is_timeout and scope.state is :running and not @registry.is_running(other) {
+        @registry.first_reported_end(other) == scope.grace_end
+      }
+    }
+
     invariant every other, scope in @registry.scopes {
       @family.parents.has(other)
         or scope.grace_end >= min((old @registry).scopes[other].grace_end, scope.full_grace_end())
@@ -184,6 +208,10 @@ pub fn Tree.finish(edit self, id: ScopeId) -> Scope<Reason>? {
   claim (result is not none) == (old @registry).scopes.has(id)
   claim if result is some(scope) { identical(scope.state, (old @registry).scopes[id].state) }
   claim if result is not none { @registry.has_finished(id) }
+  claim if result is some(scope) and scope.state is not :running {
+    @registry.last_reported_end(id) == (old @registry).scopes[id].grace_end
+  }
+
   claim every other, scope in old @registry.scopes {
     other == id
       or (@registry.scopes.has(other)
