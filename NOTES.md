@@ -19,6 +19,7 @@
 7. A scope times out when its deadline is reached: never sooner, and never missed.
 8. A scope gets all the grace that it asked for, unless an ancestor's grace period ends sooner.
 9. A scope's latest event says when its grace period really ends.
+10. A cancelled scope overruns when its grace period ends, and never sooner. That's reported once.
 
 ## Other rules that a user would notice
 - A child that's opened in a cancelled scope is cancelled from the start, with its parent's reason,

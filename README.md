@@ -86,11 +86,14 @@ takes a few seconds, and about 350 MB if all are open at once.
 - The `grace_end` in a scope's latest event is when its grace period ends, so after a poll a child's
   is never later than its parent's. A `:grace_shortened` event comes whenever that end moves, and
   only then. An event never changes while it waits.
+- A cancelled scope that hasn't finished overruns exactly when its grace period ends, as `status`,
+  `finish` and one `:overran` event all say. Otherwise `finish` says `:cleaned_up`. No call moves the
+  end of a grace period into the past.
 - A scope that finished in time is never reported.
 - Every call ends, and the package's own code can't panic, short of opening 2^63 scopes. A negative
   grace period, or a share outside 0 to 1, is a caller's mistake that's checked where it's made.
 
 The proofs are checked for reasons of type Int and for those of the examples.
 
-These are only tested, mostly against a slow model in tests/model.tests: the `:overran` events, the reason given to a child that's left behind or opened in a cancelled parent,
+These are only tested, mostly against a slow model in tests/model.tests: the reason given to a child that's left behind or opened in a cancelled parent,
 the order of events, and `next_poll`.

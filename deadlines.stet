@@ -106,6 +106,11 @@ pub type Scopes<Reason: Owned + Copy> { tree: Tree<Reason> }
     @tree.registry.keeps_grace_ends_of(old @tree.registry)
   }
 
+  // No call makes a scope late after the fact, by moving the end of its grace period into the past.
+  claim every pub method {
+    @tree.registry.spares_time_until(@tree.now, old @tree.registry)
+  }
+
   // Only `finish` removes a scope or changes a parent. A scope's deadline and grace never change.
   claim every pub method except [finish] {
     every id, scope in old @tree.registry.scopes {
@@ -227,6 +232,12 @@ pub fn Scopes.finish(edit self, id: ScopeId, now: MonotonicTime) -> Outcome<Reas
   claim (result is none) == not (old @tree.registry).scopes.has(id)
   claim (result is some(:in_time)) == (old @tree).runs_at(id, now)
   claim if result is not none { @tree.registry.has_finished(id) }
+  claim if (old @tree.registry).scopes.get(id) is some(scope) and not (old @tree).runs_at(id, now) {
+    is_late = scope.grace_end <= @tree.now
+    (result is some(:overran(_))) == is_late
+      and @tree.registry.overruns(id) == if is_late { 1 } else { 0 }
+  }
+
   claim match result {
     some(:in_time) => @tree.registry.reports(id).size == 0
     some(:cleaned_up(why)) | some(:overran(why)) => @tree.registry.has_reported(id, why)
@@ -266,6 +277,12 @@ pub fn Scopes.poll(edit self, now: MonotonicTime) -> List<Event<Reason>> {
   claim identical(@tree.registry.polled, old @tree.registry.polled + result)
   claim @tree.registry.events.is_empty() and (old @tree.registry.events).is_prefix_of(result)
 
+  // An overrun has been reported if, and only if, a cancelled scope's grace period has ended.
+  claim every id, scope in @tree.registry.scopes {
+    @tree.registry.overruns(id)
+      == if scope.state is not :running and scope.grace_end <= @tree.now { 1 } else { 0 }
+  }
+
   // A caller that acts on each scope's latest event has the right end for its grace period, and
   // never lets a child clean up for longer than its parent.
   claim every id, scope in @tree.registry.scopes {
@@ -299,6 +316,10 @@ pub fn Scopes.status(edit self, id: ScopeId, now: MonotonicTime) -> Status<Reaso
       and identical(status.state, scope.state)
       and status.deadline == scope.deadline
       and status.grace_end == scope.grace_end
+  }
+
+  claim if result is some(status) and status.state is not :running {
+    (status.state is :overrun(_)) == (status.grace_end <= @tree.now)
   }
 
   @tree.advance(now)

@@ -66,6 +66,12 @@ pub type Registry<Reason: Owned + Copy> {
   }
   claim every id: ScopeId { is_consistent(@reports(id)) }
 
+  // An overrun is reported once, when it happens.
+  claim every id, scope in @scopes {
+    @overruns(id) == if scope.state is :overrun(_) { 1 } else { 0 }
+  }
+  claim every id: ScopeId { @overruns(id) <= 1 }
+
   // The timers are exactly those that the scopes need.
   claim @timers.is_valid()
   claim every id, scope in @scopes {
@@ -211,7 +217,13 @@ fn Registry.update(edit self, id: ScopeId, take scope: Scope<Reason>, take chang
   }
 
   proved require if change is :grace_shortened { scope.grace_end < @scopes[id].grace_end }
-  proved require if change is :overran { scope.grace_end == @scopes[id].grace_end }
+  proved require if change is :overran {
+    @scopes[id].state is :cleaning_up(_)
+      and scope.state is :overrun(_)
+      and scope.grace_end == @scopes[id].grace_end
+  } else {
+    (scope.state is :overrun(_)) == (@scopes[id].state is :overrun(_))
+  }
 
   claim @follows(old self)
   claim if (old self).is_running(id) { @first_reported_end(id) == (old scope).grace_end }
@@ -245,6 +257,17 @@ pub spec fn Registry.keeps_grace_ends_of(self, before: Registry<Reason>) -> Bool
   every id, scope in before.scopes { @scopes.has(id) and @scopes[id].grace_end == scope.grace_end }
 }
 
+// Whether no grace period has been cut to end before this time.
+pub spec fn Registry.spares_time_until(
+  self,
+  time: MonotonicTime,
+  before: Registry<Reason>,
+) -> Bool {
+  every id, scope in @scopes {
+    if before.scopes.get(id) is some(earlier) { scope.grace_end >= min(earlier.grace_end, time) }
+  }
+}
+
 // Whether each scope is in the state that it was, or else was running and has this cancellation.
 pub spec fn Registry.only_cancelled_with(
   self,
@@ -275,6 +298,11 @@ pub spec fn Registry.reports(self, id: ScopeId) -> [Event<Reason>] {
 // Whether a scope's first event is this cancellation.
 pub spec fn Registry.has_reported(self, id: ScopeId, cancellation: Cancellation<Reason>) -> Bool {
   @reports(id).size > 0 and identical(@reports(id)[0].change, :cancelled(cancellation))
+}
+
+// How many times a scope has been reported as overrunning.
+pub spec fn Registry.overruns(self, id: ScopeId) -> Int {
+  @reports(id).count(event => event.change is :overran)
 }
 
 // The `grace_end` in a scope's first event.

@@ -30,6 +30,10 @@ pub type Tree<Reason: Owned + Copy> {
     }
   }
 
+  claim every _, scope in @registry.scopes {
+    if scope.state is :overrun(_) { scope.grace_end <= @now }
+  }
+
   claim every pub method except [take_events] { @registry.follows(old @registry) }
 
 pub fn Tree.new() -> Tree<Reason> {
@@ -60,6 +64,10 @@ pub fn Tree.advance(edit self, now: MonotonicTime) {
     invariant @now == max(old @now, now) and identical(@family, old @family)
     invariant @registry.has_scopes_of(old @registry) and @registry.follows(old @registry)
     invariant @registry.keeps_grace_ends_of(old @registry)
+    invariant every _, scope in @registry.scopes {
+      if scope.state is :overrun(_) { scope.grace_end <= @now }
+    }
+
     invariant every other: ScopeId { @runs_at(other, now) == (old self).runs_at(other, now) }
     invariant every other, scope in old @registry.scopes {
       if scope.state is :running and not @registry.is_running(other) {
@@ -68,25 +76,35 @@ pub fn Tree.advance(edit self, now: MonotonicTime) {
     }
 
     match @registry.scopes[id].cancellation() {
-      none => {
-        proof descendants_are_within(self, id)
-        spec before = @registry
-        @cancel(id, Cancellation { cause: :deadline, origin: id, at: due })
-        prove every other, scope in before.scopes {
-          if scope.state is :running and not @registry.is_running(other) {
-            scope.deadline == due and @registry.has_timed_out(other, scope)
-          }
-        }
-
-        prove every other, scope in old @registry.scopes {
-          if scope.state is :running and not before.is_running(other) {
-            @registry.has_timed_out(other, scope)
-          }
-        }
-      }
+      none => @time_out(id)
       some(cancellation) => @registry.mark_overrun(id, cancellation)
     }
   }
+}
+
+// Cancels the running scope whose deadline comes first.
+fn Tree.time_out(edit self, id: ScopeId) {
+  proved require @registry.is_running(id)
+  proved require every _, scope in @registry.scopes {
+    if scope.state is :running { scope.deadline >= @registry.scopes[id].deadline }
+  }
+
+  claim @now == old @now and identical(@family, old @family)
+  claim @registry.has_scopes_of(old @registry) and @registry.keeps_grace_ends_of(old @registry)
+  claim @registry.follows(old @registry) and @registry.weight() < (old @registry).weight()
+  claim every other: ScopeId {
+    (old @registry).is_running(other) or not @registry.is_running(other)
+  }
+
+  claim every other, scope in old @registry.scopes {
+    if scope.state is :running and not @registry.is_running(other) {
+      scope.deadline == (old @registry).scopes[id].deadline
+        and @registry.has_timed_out(other, scope)
+    }
+  }
+
+  proof descendants_are_within(self, id)
+  @cancel(id, Cancellation { cause: :deadline, origin: id, at: @registry.scopes[id].deadline })
 }
 
 pub fn Tree.add_root(edit self, deadline: MonotonicTime, grace: Grace) -> ScopeId {
@@ -126,6 +144,8 @@ pub fn Tree.cancel(edit self, top: ScopeId, cancellation: Cancellation<Reason>) 
   claim every id: ScopeId {
     @family.is_under(id, top) or identical(@registry.scopes.get(id), (old @registry).scopes.get(id))
   }
+
+  claim @registry.spares_time_until(cancellation.at, old @registry)
 
   // Every scope has already allowed for a timeout.
   spec is_timeout = old @registry.scopes.get(top) is some(it) and it.deadline <= cancellation.at
@@ -172,6 +192,7 @@ pub fn Tree.cancel(edit self, top: ScopeId, cancellation: Cancellation<Reason>) 
       if scope.state is :running { identical(scope, (old @registry).scopes[other]) }
     }
 
+    invariant @registry.spares_time_until(cancellation.at, old @registry)
     invariant if is_timeout { @registry.keeps_grace_ends_of(old @registry) }
     invariant every other, scope in old @registry.scopes {
       if is_timeout and scope.state is :running and not @registry.is_running(other) {
@@ -210,6 +231,7 @@ pub fn Tree.finish(edit self, id: ScopeId) -> Scope<Reason>? {
   claim if result is not none { @registry.has_finished(id) }
   claim if result is some(scope) and scope.state is not :running {
     @registry.last_reported_end(id) == (old @registry).scopes[id].grace_end
+      and @registry.overruns(id) == if scope.state is :overrun(_) { 1 } else { 0 }
   }
 
   claim every other, scope in old @registry.scopes {
@@ -222,6 +244,7 @@ pub fn Tree.finish(edit self, id: ScopeId) -> Scope<Reason>? {
 
   claim @gives_grace_due(old @registry)
 
+  claim @registry.spares_time_until(@now, old @registry)
   claim if (old @registry).is_running(id) { @registry.reports(id).size == 0 }
   claim every other: ScopeId {
     @registry.is_running(other)
@@ -262,12 +285,15 @@ fn Tree.cancel_children(edit self, id: ScopeId) {
 
   claim @gives_grace_due(old @registry)
 
+  claim @registry.spares_time_until(@now, old @registry)
+
   cancellation = Cancellation<Reason> { cause: :parent_finished, origin: id, at: @now }
   children = @family.children_of(id)
   for index, child in children {
     invariant @now == old @now and identical(@family, old @family)
     invariant @registry.has_scopes_of(old @registry) and @registry.follows(old @registry)
     invariant @registry.only_cancelled_with(cancellation, old @registry)
+    invariant @registry.spares_time_until(@now, old @registry)
     invariant every done in children[..index] { not @registry.is_running(done) }
     invariant every other: ScopeId {
       (other != id and @family.is_under(other, id))
