@@ -83,6 +83,9 @@ takes a few seconds, and about 350 MB if all are open at once.
   deadline, and the first call that's given a time at or past a running scope's deadline times it out.
 - Each cancellation is reported exactly once, by `poll`. A deadline that has been reached comes
   before a request, and a scope's reason never changes. Cancelling it again changes nothing.
+- A timeout's origin is the outermost scope that shares the deadline. A scope that's stopped by
+  `cancel` or left behind by `finish` has the scope that was passed in as its origin, with that
+  call's cause and time. A child that's opened in a cancelled parent gets the parent's reason.
 - The `grace_end` in a scope's latest event is when its grace period ends, so after a poll a child's
   is never later than its parent's. A `:grace_shortened` event comes whenever that end moves, and
   only then. An event never changes while it waits.
@@ -95,5 +98,4 @@ takes a few seconds, and about 350 MB if all are open at once.
 
 The proofs are checked for reasons of type Int and for those of the examples.
 
-These are only tested, mostly against a slow model in tests/model.tests: the reason given to a child that's left behind or opened in a cancelled parent,
-the order of events, and `next_poll`.
+These are only tested, mostly against a slow model in tests/model.tests: the order of events, and `next_poll`.

@@ -89,7 +89,7 @@ pub type Scopes<Reason: Owned + Copy> { tree: Tree<Reason> }
   claim every pub method except [next_poll] {
     every id, scope in old @tree.registry.scopes {
       if scope.state is :running and scope.deadline <= @tree.now {
-        @tree.registry.has_timed_out(id, scope)
+        (old @tree).is_timeout_reported(id, @tree.registry)
       }
     }
   }
@@ -177,6 +177,10 @@ pub fn Scopes.open_child(
     )
   }
 
+  claim if succeeds and @tree.registry.scopes[parent].cancellation() is some(why) {
+    @tree.registry.has_reported(parent, why) and @tree.registry.has_reported(result, why)
+  }
+
   // It gets all the grace that it asks for, unless its parent's ends sooner.
   claim if succeeds {
     child = @tree.registry.scopes[result]
@@ -248,6 +252,16 @@ pub fn Scopes.finish(edit self, id: ScopeId, now: MonotonicTime) -> Outcome<Reas
   claim every other: ScopeId {
     @tree.registry.is_running(other)
       == ((old @tree).runs_at(other, now) and not (old @tree.family).is_under(other, id))
+  }
+
+  claim every other: ScopeId {
+    if other != id and (old @tree).runs_at(other, now) and (old @tree.family).is_under(other, id) {
+      @tree.registry.has_reported(other, Cancellation {
+        cause: :parent_finished,
+        origin: id,
+        at: @tree.now,
+      })
+    }
   }
 
   claim every other, scope in old @tree.registry.scopes {

@@ -100,8 +100,11 @@ pub fn Registry.is_running(self, id: ScopeId) -> Bool {
 // Returns the timer that's due first. Of those that tie, it's the oldest scope's.
 pub fn Registry.first_timer(self) -> (MonotonicTime, ScopeId)? {
   claim if result is some((due, id)) { @scopes.has(id) and @scopes[id].due() == due }
-  claim every _, scope in @scopes {
-    if scope.due() is some(due) { result is some((first, _)) and first <= due }
+  claim every id, scope in @scopes {
+    if scope.due() is some(due) {
+      result is some((first, oldest))
+        and (first < due or (first == due and oldest.number <= id.number))
+    }
   }
 
   @timers.first()?.key
@@ -352,15 +355,6 @@ pub spec fn Registry.follows(self, before: Registry<Reason>) -> Bool {
   @keeps_reports_of(before)
     and identical(@polled, before.polled)
     and before.events.is_prefix_of(@events)
-}
-
-// Whether a scope's first event says that it timed out, with the limits that it had while running.
-pub spec fn Registry.has_timed_out(self, id: ScopeId, scope: Scope<Reason>) -> Bool {
-  @reports(id).size > 0
-    and @reports(id)[0].change is :cancelled(why)
-    and why.cause is :deadline
-    and why.at == scope.deadline
-    and @first_reported_end(id) == scope.grace_end
 }
 
 // A number that every change to a scope makes smaller, which shows that the tree's loops end.

@@ -48,7 +48,7 @@ pub fn Tree.advance(edit self, now: MonotonicTime) {
   claim every id: ScopeId { @registry.is_running(id) == (old self).runs_at(id, now) }
   claim every id, scope in old @registry.scopes {
     if scope.state is :running and not @registry.is_running(id) {
-      @registry.has_timed_out(id, scope)
+      (old self).is_timeout_reported(id, @registry)
     }
   }
 
@@ -71,12 +71,27 @@ pub fn Tree.advance(edit self, now: MonotonicTime) {
     invariant every other: ScopeId { @runs_at(other, now) == (old self).runs_at(other, now) }
     invariant every other, scope in old @registry.scopes {
       if scope.state is :running and not @registry.is_running(other) {
-        @registry.has_timed_out(other, scope)
+        (old self).is_timeout_reported(other, @registry)
       }
     }
 
     match @registry.scopes[id].cancellation() {
-      none => @time_out(id)
+      none => {
+        spec before = self
+        @time_out(id)
+        prove every other, _ in old @registry.scopes {
+          if before.registry.is_running(other) and not @registry.is_running(other) {
+            before.is_timeout_reported(other, @registry)
+              and (old self).is_timeout_reported(other, @registry)
+          }
+        }
+
+        prove every other, scope in old @registry.scopes {
+          if scope.state is :running and not before.registry.is_running(other) {
+            (old self).is_timeout_reported(other, @registry)
+          }
+        }
+      }
       some(cancellation) => @registry.mark_overrun(id, cancellation)
     }
   }
@@ -84,7 +99,7 @@ pub fn Tree.advance(edit self, now: MonotonicTime) {
 
 // Cancels the running scope whose deadline comes first.
 fn Tree.time_out(edit self, id: ScopeId) {
-  proved require @registry.is_running(id)
+  proved require @registry.is_running(id) and @has_own_deadline(id, @registry.scopes[id].deadline)
   proved require every _, scope in @registry.scopes {
     if scope.state is :running { scope.deadline >= @registry.scopes[id].deadline }
   }
@@ -99,7 +114,7 @@ fn Tree.time_out(edit self, id: ScopeId) {
   claim every other, scope in old @registry.scopes {
     if scope.state is :running and not @registry.is_running(other) {
       scope.deadline == (old @registry).scopes[id].deadline
-        and @registry.has_timed_out(other, scope)
+        and (old self).is_timeout_reported(other, @registry)
     }
   }
 
@@ -245,6 +260,11 @@ pub fn Tree.finish(edit self, id: ScopeId) -> Scope<Reason>? {
   claim @gives_grace_due(old @registry)
 
   claim @registry.spares_time_until(@now, old @registry)
+  claim @registry.only_cancelled_with(
+    Cancellation { cause: :parent_finished, origin: id, at: @now },
+    old @registry,
+  )
+
   claim if (old @registry).is_running(id) { @registry.reports(id).size == 0 }
   claim every other: ScopeId {
     @registry.is_running(other)
@@ -286,6 +306,10 @@ fn Tree.cancel_children(edit self, id: ScopeId) {
   claim @gives_grace_due(old @registry)
 
   claim @registry.spares_time_until(@now, old @registry)
+  claim @registry.only_cancelled_with(
+    Cancellation { cause: :parent_finished, origin: id, at: @now },
+    old @registry,
+  )
 
   cancellation = Cancellation<Reason> { cause: :parent_finished, origin: id, at: @now }
   children = @family.children_of(id)
@@ -340,6 +364,25 @@ pub spec fn Tree.gives_grace_due(self, before: Registry<Reason>) -> Bool {
         @registry.scopes[parent].grace_end,
       )
     }
+}
+
+// Whether a scope's first event, in a later registry, is its timeout. The origin is the outermost
+// of the scope and its ancestors to have that deadline.
+pub spec fn Tree.is_timeout_reported(self, id: ScopeId, later: Registry<Reason>) -> Bool {
+  @registry.scopes.get(id) is some(scope)
+    and later.first_reported_end(id) == scope.grace_end
+    and later.reports(id)[0].change is :cancelled(why)
+    and why.cause is :deadline
+    and why.at == scope.deadline
+    and @family.is_under(id, why.origin)
+    and @has_own_deadline(why.origin, scope.deadline)
+}
+
+// Whether a scope has this deadline, and doesn't share it with a parent.
+pub spec fn Tree.has_own_deadline(self, id: ScopeId, deadline: MonotonicTime) -> Bool {
+  @registry.scopes.get(id)?.deadline == deadline
+    and not (@family.parents.get(id) is some(parent)
+      and @registry.scopes.get(parent)?.deadline == deadline)
 }
 
 // Whether a scope is running, and will still be once the tree has been given this time.
