@@ -93,9 +93,11 @@ takes a few seconds, and about 350 MB if all are open at once.
   `finish` and one `:overran` event all say. Otherwise `finish` says `:cleaned_up`. No call moves the
   end of a grace period into the past.
 - A scope that finished in time is never reported.
+- `next_poll` is exact, however far off it is: a poll before that time returns nothing, and one at or
+  after it returns something. It's none only if nothing is due before `distant_future()`.
 - Every call ends, and the package's own code can't panic, short of opening 2^63 scopes. A negative
   grace period, or a share outside 0 to 1, is a caller's mistake that's checked where it's made.
 
 The proofs are checked for reasons of type Int and for those of the examples.
 
-These are only tested, mostly against a slow model in tests/model.tests: the order of events, and `next_poll`.
+The order of different scopes' events is only tested, against a slow model in tests/model.tests.

@@ -291,6 +291,12 @@ pub fn Scopes.poll(edit self, now: MonotonicTime) -> List<Event<Reason>> {
   claim identical(@tree.registry.polled, old @tree.registry.polled + result)
   claim @tree.registry.events.is_empty() and (old @tree.registry.events).is_prefix_of(result)
 
+  // A caller that sleeps until `next_poll` misses nothing, and never wakes for nothing.
+  claim match (old self).next_poll() {
+    some(wake) => result.is_empty() == (@tree.now < wake)
+    none => result.is_empty() or @tree.now == MonotonicTime.distant_future()
+  }
+
   // An overrun has been reported if, and only if, a cancelled scope's grace period has ended.
   claim every id, scope in @tree.registry.scopes {
     @tree.registry.overruns(id)
@@ -316,6 +322,19 @@ pub fn Scopes.poll(edit self, now: MonotonicTime) -> List<Event<Reason>> {
 // The earliest time at which `poll` has something to return, or none if nothing is due to happen.
 // That time may have come already. Any other call can change it, so ask again before each sleep.
 pub fn Scopes.next_poll(self) -> MonotonicTime? {
+  claim if not @tree.registry.events.is_empty() { result == @tree.now }
+
+  // Otherwise it's the first deadline or grace end still to apply, however far off that is.
+  claim every _, scope in @tree.registry.scopes {
+    if @tree.registry.events.is_empty() and scope.due() is some(due) {
+      (result else MonotonicTime.distant_future()) <= due
+    }
+  }
+
+  claim if @tree.registry.events.is_empty() and result is some(wake) {
+    wake < MonotonicTime.distant_future() and @tree.registry.has_change_due_by(wake)
+  }
+
   if not @tree.registry.events.is_empty() { return @tree.now }
   (due, _) = try @tree.registry.first_timer()
   if due < MonotonicTime.distant_future() { due } else { none }

@@ -157,6 +157,7 @@ pub fn Registry.cancel(
   claim @scopes[id].deadline == before.deadline and @scopes[id].grace == before.grace
   claim @scopes[id].grace_end
     == min(min(before.grace_end, grace_limit), @scopes[id].full_grace_end())
+  claim if result { @events.size > old @events.size }
   claim if before.state is :running { @first_reported_end(id) == @scopes[id].grace_end }
   claim if result { @weight() < (old self).weight() } else { identical(self, old self) }
   claim @follows(old self)
@@ -182,7 +183,7 @@ pub fn Registry.mark_overrun(edit self, id: ScopeId, cancellation: Cancellation<
   proved require @scopes.has(id) and identical(@scopes[id].state, :cleaning_up(cancellation))
   claim @scopes.has(id) and @keeps_others(old self, id)
   claim identical(@scopes[id], Scope { ..old @scopes[id], state: :overrun(cancellation) })
-  claim @follows(old self) and @weight() < (old self).weight()
+  claim @follows(old self) and @weight() < (old self).weight() and @events.size > old @events.size
 
   @update(id, Scope { ..@scopes[id], state: :overrun(cancellation) }, :overran)
 }
@@ -228,7 +229,7 @@ fn Registry.update(edit self, id: ScopeId, take scope: Scope<Reason>, take chang
     (scope.state is :overrun(_)) == (@scopes[id].state is :overrun(_))
   }
 
-  claim @follows(old self)
+  claim @follows(old self) and @events.size == old @events.size + 1
   claim if (old self).is_running(id) { @first_reported_end(id) == (old scope).grace_end }
   claim @weight() == (old self).weight() - (old @scopes[id]).weight() + (old scope).weight()
   claim @scopes.has(id) and identical(@scopes[id], old scope) and @keeps_others(old self, id)
@@ -328,6 +329,11 @@ spec fn is_consistent<Reason: Owned + Copy>(reports: [Event<Reason>]) -> Bool {
       reports[i].grace_end == reports[i - 1].grace_end
     }
   }
+}
+
+// Whether any scope is due to change by this time.
+pub spec fn Registry.has_change_due_by(self, time: MonotonicTime) -> Bool {
+  any _, scope in @scopes { scope.due() is some(due) and due <= time }
 }
 
 pub spec fn Registry.has_finished(self, id: ScopeId) -> Bool {

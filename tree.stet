@@ -56,6 +56,9 @@ pub fn Tree.advance(edit self, now: MonotonicTime) {
     if scope.due() is some(due) { due > @now }
   }
 
+  claim (@registry.events.size > old @registry.events.size)
+    == (old @registry).has_change_due_by(@now)
+
   @now = max(@now, now)
 
   // A parent is older than its children, so it goes first when they share a deadline.
@@ -68,6 +71,9 @@ pub fn Tree.advance(edit self, now: MonotonicTime) {
       if scope.state is :overrun(_) { scope.grace_end <= @now }
     }
 
+    invariant identical(@registry, old @registry)
+      or (@registry.events.size > old @registry.events.size
+        and (old @registry).has_change_due_by(@now))
     invariant every other: ScopeId { @runs_at(other, now) == (old self).runs_at(other, now) }
     invariant every other, scope in old @registry.scopes {
       if scope.state is :running and not @registry.is_running(other) {
@@ -107,6 +113,7 @@ fn Tree.time_out(edit self, id: ScopeId) {
   claim @now == old @now and identical(@family, old @family)
   claim @registry.has_scopes_of(old @registry) and @registry.keeps_grace_ends_of(old @registry)
   claim @registry.follows(old @registry) and @registry.weight() < (old @registry).weight()
+  claim @registry.events.size > old @registry.events.size
   claim every other: ScopeId {
     (old @registry).is_running(other) or not @registry.is_running(other)
   }
@@ -173,6 +180,7 @@ pub fn Tree.cancel(edit self, top: ScopeId, cancellation: Cancellation<Reason>) 
 
   claim if (old @registry).is_running(top) {
     @registry.weight() < (old @registry).weight()
+      and @registry.events.size > old @registry.events.size
   } else {
     identical(self, old self)
   }
@@ -193,6 +201,7 @@ pub fn Tree.cancel(edit self, top: ScopeId, cancellation: Cancellation<Reason>) 
       @registry.scopes.has(waiting) and @family.is_under(waiting, top)
     }
 
+    invariant @registry.is_running(top) or @registry.events.size > old @registry.events.size
     invariant pending.has(top) or not @registry.is_running(top)
     invariant every child, parent in @family.parents {
       pending.has(child) or @registry.is_within(child, parent)
