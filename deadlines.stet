@@ -127,7 +127,12 @@ pub type Scopes<Reason: Owned + Copy> { tree: Tree<Reason> }
       and (old @tree.registry.events).is_prefix_of(@tree.registry.events)
   }
 
-pub fn Scopes.new() -> Scopes<Reason> { Scopes { tree: Tree.new() } }
+pub fn Scopes.new() -> Scopes<Reason> {
+  claim result.tree.now == MonotonicTime.distant_past() and result.tree.registry.scopes.is_empty()
+  claim result.tree.registry.events.is_empty() and result.tree.registry.polled.size == 0
+
+  Scopes { tree: Tree.new() }
+}
 
 // Opens a scope that has no parent. For no deadline, pass `MonotonicTime.distant_future()`.
 pub fn Scopes.open(
@@ -213,7 +218,7 @@ pub fn Scopes.cancel(edit self, id: ScopeId, take reason: Reason, now: Monotonic
 
   claim @tree.gives_grace_due(old @tree.registry)
 
-  // Being cancelled early doesn't cost a scope any of its time to clean up.
+  // A scope that's cancelled early gets all of its time to clean up, or else all of its parent's.
   claim if (old @tree).runs_at(id, now) {
     before = old @tree.registry.scopes
     end = @tree.registry.scopes[id].grace_end
@@ -275,7 +280,27 @@ pub fn Scopes.finish(edit self, id: ScopeId, now: MonotonicTime) -> Outcome<Reas
   claim @tree.gives_grace_due(old @tree.registry)
 
   @tree.advance(now)
-  scope = try @tree.finish(id)
+  spec before = @tree.registry
+  finished = @tree.finish(id)
+
+  // The scopes that were left behind hold this cancellation, so it's the one that they reported.
+  spec left_behind = Cancellation<Reason> { cause: :parent_finished, origin: id, at: @tree.now }
+  prove every other, scope in @tree.registry.scopes {
+    if before.is_running(other) and scope.state is not :running {
+      identical(scope.cancellation(), some(left_behind))
+        and @tree.registry.has_reported(other, left_behind)
+    }
+  }
+
+  prove every other: ScopeId {
+    if other != id and (old @tree).runs_at(other, now) and (old @tree.family).is_under(other, id) {
+      before.is_running(other)
+        and @tree.registry.scopes.has(other)
+        and not @tree.registry.is_running(other)
+    }
+  }
+
+  scope = try finished
   match scope.state {
     :running => :in_time
     :cleaning_up(cancellation) => :cleaned_up(cancellation)

@@ -272,6 +272,15 @@ pub spec fn Registry.spares_time_until(
   }
 }
 
+// Whether the first event of each newly cancelled scope gives a grace end between its old and new.
+pub spec fn Registry.reports_ends_since(self, before: Registry<Reason>) -> Bool {
+  every id, scope in @scopes {
+    if before.is_running(id) and scope.state is not :running {
+      @first_reported_end(id) is some(end) and scope.grace_end <= end <= before.scopes[id].grace_end
+    }
+  }
+}
+
 // Whether each scope is in the state that it was, or else was running and has this cancellation.
 pub spec fn Registry.only_cancelled_with(
   self,

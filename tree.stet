@@ -127,6 +127,9 @@ fn Tree.time_out(edit self, id: ScopeId) {
 
   proof descendants_are_within(self, id)
   @cancel(id, Cancellation { cause: :deadline, origin: id, at: @registry.scopes[id].deadline })
+
+  // No grace end has moved, since a running scope's was already counted from its deadline.
+  proof grace_lasts_until(self, old @registry, MonotonicTime.distant_future())
 }
 
 pub fn Tree.add_root(edit self, deadline: MonotonicTime, grace: Grace) -> ScopeId {
@@ -145,10 +148,21 @@ pub fn Tree.add_child(
   parent = @registry.scopes[parent_id]
   id = @registry.add(min(wanted_deadline, parent.deadline), grace, parent.grace_end)
   @family.link(id, parent_id)
+
+  // The other links don't involve the new scope. Saying so makes the proof much quicker.
+  prove every child, above in @family.parents {
+    above.number < child.number
+      and (old @registry).scopes.has(above)
+      and above != id
+      and if child == id { above == parent_id } else { (old @family).parents.get(child) == above }
+  }
+
   if parent.cancellation() is some(cancellation) {
     _ = @registry.cancel(id, cancellation, parent.grace_end)
   }
 
+  // No other scope has changed, so the tree's claims only have to be shown for this one.
+  prove @registry.keeps_others(old @registry, id) and @registry.scopes[id].state is not :overrun(_)
   id
 }
 
@@ -162,22 +176,12 @@ pub fn Tree.cancel(edit self, top: ScopeId, cancellation: Cancellation<Reason>) 
 
   claim @registry.only_cancelled_with(cancellation, old @registry)
   claim @gives_grace_due(old @registry)
-
+  claim @registry.spares_time_until(cancellation.at, old @registry)
   claim every id: ScopeId {
     @family.is_under(id, top) or identical(@registry.scopes.get(id), (old @registry).scopes.get(id))
   }
 
-  claim @registry.spares_time_until(cancellation.at, old @registry)
-
-  // Every scope has already allowed for a timeout.
-  spec is_timeout = old @registry.scopes.get(top) is some(it) and it.deadline <= cancellation.at
-  claim if is_timeout { @registry.keeps_grace_ends_of(old @registry) }
-  claim every id, scope in old @registry.scopes {
-    if is_timeout and scope.state is :running and not @registry.is_running(id) {
-      @registry.first_reported_end(id) == scope.grace_end
-    }
-  }
-
+  claim @registry.reports_ends_since(old @registry)
   claim if (old @registry).is_running(top) {
     @registry.weight() < (old @registry).weight()
       and @registry.events.size > old @registry.events.size
@@ -188,63 +192,85 @@ pub fn Tree.cancel(edit self, top: ScopeId, cancellation: Cancellation<Reason>) 
   proof descendants_are_within(self, top)
   if not @registry.is_running(top) { return }
 
-  // A list takes the place of recursion, so that a tree can be any depth. The walk goes on through
-  // scopes that were already cancelled, as long as it shortens their grace periods.
+  spread(edit @registry, @family, top, cancellation)
+  prove @gives_grace_due(old @registry)
+  proof descendants_are_within(self, top)
+  proof grace_lasts_until(self, old @registry, cancellation.at)
+}
+
+// Carries a cancellation down from a running scope. A list takes the place of recursion, so that a
+// tree can be any depth. The walk goes on through scopes that were already cancelled, as long as it
+// shortens their grace periods.
+fn spread<Reason: Owned + Copy>(
+  edit registry: Registry<Reason>,
+  family: Family,
+  top: ScopeId,
+  cancellation: Cancellation<Reason>,
+) {
+  proved require registry.is_running(top)
+  proved require every child, parent in family.parents {
+    parent.number < child.number and registry.is_within(child, parent)
+  }
+
+  claim not registry.is_running(top) and registry.weight() < (old registry).weight()
+  claim registry.events.size > old registry.events.size
+  claim registry.has_scopes_of(old registry) and registry.follows(old registry)
+  claim registry.only_cancelled_with(cancellation, old registry)
+  claim registry.reports_ends_since(old registry)
+  claim cuts_no_grace_needlessly(registry, family, old registry)
+  claim every child, parent in family.parents { registry.is_within(child, parent) }
+  claim every id: ScopeId {
+    family.is_under(id, top) or identical(registry.scopes.get(id), (old registry).scopes.get(id))
+  }
+
   var pending: List<ScopeId> = [top]
   while pending.pop() is some(id) {
-    decreases (@registry.weight(), pending.size)
-    invariant @registry.weight() <= (old @registry).weight()
-    invariant @registry.is_running(top) or @registry.weight() < (old @registry).weight()
-    invariant @registry.has_scopes_of(old @registry) and @registry.follows(old @registry)
-    invariant @registry.only_cancelled_with(cancellation, old @registry)
+    decreases (registry.weight(), pending.size)
+    invariant registry.weight() <= (old registry).weight()
+    invariant registry.is_running(top) or registry.weight() < (old registry).weight()
+    invariant registry.is_running(top) or registry.events.size > old registry.events.size
+    invariant registry.has_scopes_of(old registry) and registry.follows(old registry)
+    invariant registry.only_cancelled_with(cancellation, old registry)
+    invariant registry.reports_ends_since(old registry)
+    invariant cuts_no_grace_needlessly(registry, family, old registry)
     invariant every waiting in pending {
-      @registry.scopes.has(waiting) and @family.is_under(waiting, top)
+      registry.scopes.has(waiting) and family.is_under(waiting, top)
     }
 
-    invariant @registry.is_running(top) or @registry.events.size > old @registry.events.size
-    invariant pending.has(top) or not @registry.is_running(top)
-    invariant every child, parent in @family.parents {
-      pending.has(child) or @registry.is_within(child, parent)
+    invariant pending.has(top) or not registry.is_running(top)
+    invariant every child, parent in family.parents {
+      pending.has(child) or registry.is_within(child, parent)
     }
 
     invariant every other: ScopeId {
-      @family.is_under(other, top)
-        or identical(@registry.scopes.get(other), (old @registry).scopes.get(other))
+      family.is_under(other, top)
+        or identical(registry.scopes.get(other), (old registry).scopes.get(other))
     }
 
-    invariant every other, scope in @registry.scopes {
-      if scope.state is :running { identical(scope, (old @registry).scopes[other]) }
-    }
-
-    invariant @registry.spares_time_until(cancellation.at, old @registry)
-    invariant if is_timeout { @registry.keeps_grace_ends_of(old @registry) }
-    invariant every other, scope in old @registry.scopes {
-      if is_timeout and scope.state is :running and not @registry.is_running(other) {
-        @registry.first_reported_end(other) == scope.grace_end
-      }
-    }
-
-    invariant every other, scope in @registry.scopes {
-      @family.parents.has(other)
-        or scope.grace_end >= min((old @registry).scopes[other].grace_end, scope.full_grace_end())
-    }
-
-    invariant every child, parent in @family.parents {
-      @registry.scopes[child].grace_end >= min(
-        min((old @registry).scopes[child].grace_end, @registry.scopes[child].full_grace_end()),
-        @registry.scopes[parent].grace_end,
-      )
-    }
-
-    grace_limit = match @family.parents.get(id) {
-      some(parent) => @registry.scopes[parent].grace_end
+    grace_limit = match family.parents.get(id) {
+      some(parent) => registry.scopes[parent].grace_end
       none => MonotonicTime.distant_future()
     }
 
-    if @registry.cancel(id, cancellation, grace_limit) { pending.append(@family.children_of(id)) }
-  }
+    spec before = registry
+    has_changed = registry.cancel(id, cancellation, grace_limit)
 
-  proof descendants_are_within(self, top)
+    // Only the links to this scope's own children can have been broken.
+    prove every child, parent in family.parents {
+      if child == id or (parent != id and before.is_within(child, parent)) {
+        registry.is_within(child, parent)
+      }
+    }
+
+    // An earlier event still stands. Saying so makes the proof much quicker.
+    prove every other, scope in registry.scopes {
+      if scope.state is not :running and not before.is_running(other) {
+        before.first_reported_end(other) is some(end) and registry.first_reported_end(other) == end
+      }
+    }
+
+    if has_changed { pending.append(family.children_of(id)) }
+  }
 }
 
 // Removes a scope, and cancels whatever is still running inside it.
@@ -253,6 +279,10 @@ pub fn Tree.finish(edit self, id: ScopeId) -> Scope<Reason>? {
   claim (result is not none) == (old @registry).scopes.has(id)
   claim if result is some(scope) { identical(scope.state, (old @registry).scopes[id].state) }
   claim if result is not none { @registry.has_finished(id) }
+  claim if result is some(scope) and scope.cancellation() is some(why) {
+    @registry.has_reported(id, why)
+  }
+
   claim if result is some(scope) and scope.state is not :running {
     @registry.last_reported_end(id) == (old @registry).scopes[id].grace_end
       and @registry.overruns(id) == if scope.state is :overrun(_) { 1 } else { 0 }
@@ -267,7 +297,6 @@ pub fn Tree.finish(edit self, id: ScopeId) -> Scope<Reason>? {
   }
 
   claim @gives_grace_due(old @registry)
-
   claim @registry.spares_time_until(@now, old @registry)
   claim @registry.only_cancelled_with(
     Cancellation { cause: :parent_finished, origin: id, at: @now },
@@ -313,7 +342,6 @@ fn Tree.cancel_children(edit self, id: ScopeId) {
   }
 
   claim @gives_grace_due(old @registry)
-
   claim @registry.spares_time_until(@now, old @registry)
   claim @registry.only_cancelled_with(
     Cancellation { cause: :parent_finished, origin: id, at: @now },
@@ -373,6 +401,21 @@ pub spec fn Tree.gives_grace_due(self, before: Registry<Reason>) -> Bool {
         @registry.scopes[parent].grace_end,
       )
     }
+}
+
+// The half of that which holds partway through a cancellation: no grace period ends too soon.
+spec fn cuts_no_grace_needlessly<Reason: Owned + Copy>(
+  registry: Registry<Reason>,
+  family: Family,
+  before: Registry<Reason>,
+) -> Bool {
+  every id, scope in registry.scopes {
+    before.scopes.has(id)
+      and (scope.grace_end >= min(before.scopes[id].grace_end, scope.full_grace_end())
+        or (family.parents.has(id)
+          and registry.scopes.has(family.parents[id])
+          and scope.grace_end >= registry.scopes[family.parents[id]].grace_end))
+  }
 }
 
 // Whether a scope's first event, in a later registry, is its timeout. The origin is the outermost

@@ -48,3 +48,43 @@ proof fn stops_with_children<Reason: Owned + Copy>(tree: Tree<Reason>, id: Scope
     stops_with_children(tree, parent, top)
   }
 }
+
+// If no scope's own cancellation cuts its grace period to before some time, then no ancestor's
+// does.
+proof fn grace_lasts_until<Reason: Owned + Copy>(
+  tree: Tree<Reason>,
+  before: Registry<Reason>,
+  time: MonotonicTime,
+) {
+  require tree.gives_grace_due(before)
+  require every child, parent in tree.family.parents { before.is_within(child, parent) }
+  require every id, scope in tree.registry.scopes {
+    scope.full_grace_end() >= min(before.scopes[id].grace_end, time)
+  }
+
+  claim every id, scope in tree.registry.scopes {
+    scope.grace_end >= min(before.scopes[id].grace_end, time)
+  } by {
+    one_grace_lasts_until(tree, before, time, id)
+  }
+}
+
+proof fn one_grace_lasts_until<Reason: Owned + Copy>(
+  tree: Tree<Reason>,
+  before: Registry<Reason>,
+  time: MonotonicTime,
+  id: ScopeId,
+) {
+  require tree.registry.scopes.has(id) and tree.gives_grace_due(before)
+  require every child, parent in tree.family.parents { before.is_within(child, parent) }
+  require every other, scope in tree.registry.scopes {
+    scope.full_grace_end() >= min(before.scopes[other].grace_end, time)
+  }
+
+  decreases id.number - Int.min_value()
+  claim tree.registry.scopes[id].grace_end >= min(before.scopes[id].grace_end, time)
+
+  if tree.family.parents.get(id) is some(parent) {
+    one_grace_lasts_until(tree, before, time, parent)
+  }
+}
