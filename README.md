@@ -72,32 +72,53 @@ unfinished children. A tree may be any depth. Opening, timing out and finishing 
 takes a few seconds, and about 350 MB if all are open at once.
 
 ## What's proved
-- A child's deadline never falls after its parent's, and its grace period never ends after its
-  parent's does. Once a parent finishes, the nearest unfinished ancestor takes its place.
-- A child gets exactly the deadline that its limit asks for, or its parent's if that's earlier, and
-  a deadline never moves. `time_left` is the time until then, or 0 once the scope has stopped.
-- A scope gets all the grace that it asked for, counted from its cancellation, unless its parent's
-  grace period ends sooner, and then it gets until that end. Only `cancel` and `finish` can bring
-  an end forward.
+These hold for any sequence of calls and for times of any size. "The time" is the latest that the
+tree has been given, and a sum that would pass either end of time stops there.
+
+**Deadlines**
+- A child's deadline never falls after its parent's. Once a parent finishes, the nearest unfinished
+  ancestor takes its place.
+- A child gets exactly the deadline that its limit asks for, even one in the past, or its parent's if
+  that's earlier. A deadline never moves, and `time_left` is the time until then, or 0 once the
+  scope has stopped.
+- The first call that's given a time at or past a running scope's deadline times it out.
+
+**Cancellation**
 - Cancelling or finishing a scope stops every running descendant. No other scope stops before its
-  deadline, and the first call that's given a time at or past a running scope's deadline times it out.
+  deadline.
 - Each cancellation is reported exactly once, by `poll`. A deadline that has been reached comes
   before a request, and a scope's reason never changes. Cancelling it again changes nothing.
-- A timeout's origin is the outermost scope that shares the deadline. A scope that's stopped by
-  `cancel` or left behind by `finish` has the scope that was passed in as its origin, with that
-  call's cause and time. A child that's opened in a cancelled parent gets the parent's reason.
-- The `grace_end` in a scope's latest event is when its grace period ends, so after a poll a child's
-  is never later than its parent's. A `:grace_shortened` event comes whenever that end moves, and
-  only then. An event never changes while it waits.
-- A cancelled scope that hasn't finished overruns exactly when its grace period ends, as `status`,
-  `finish` and one `:overran` event all say. Otherwise `finish` says `:cleaned_up`. No call moves the
-  end of a grace period into the past.
 - A scope that finished in time is never reported.
+- A timeout is dated at the deadline, and its origin is the outermost ancestor that shares that
+  deadline, or else the scope itself. What `cancel` or `finish` stops gets that call's cause, scope
+  and time. A child that's opened in a cancelled parent gets the parent's.
+
+**Grace periods**
+- A child's grace period never ends after its parent's does.
+- A scope gets all the grace that it asked for, counted from its cancellation or its deadline,
+  whichever is earlier. If its parent's grace period ends sooner, it gets until then, even once that
+  parent has finished. Only `cancel` and `finish` can bring an end forward, and never into the past.
+- The `grace_end` in a scope's latest event is when its grace period really ends, so after a poll a
+  child's is never later than its parent's. A `:grace_shortened` event gives an earlier end than the
+  scope's event before it, and `:overran` gives the same one. An event never changes while it waits.
+- A cancelled scope that hasn't finished overruns exactly when its grace period ends, and gets one
+  `:overran` event. `status` and `finish` say `:cleaning_up` and `:cleaned_up` before that time, and
+  `:overrun` and `:overran` from then on.
+
+**Polling and panics**
 - `next_poll` is exact, however far off it is: a poll before that time returns nothing, and one at or
   after it returns something. It's none only if nothing is due before `distant_future()`.
-- Every call ends, and the package's own code can't panic, short of opening 2^63 scopes. A negative
-  grace period, or a share outside 0 to 1, is a caller's mistake that's checked where it's made.
+- Every call ends, and the package's own code can't panic, short of opening 2^63 scopes.
 
-The proofs are checked for reasons of type Int and for those of the examples.
+The proofs are checked for reasons of type Int and for those of the examples. They take each id to
+be from the tree that it's given to, which nothing checks.
 
-The order of different scopes' events is only tested, against a slow model in tests/model.tests.
+**Checked at run time:** a negative grace period, or a share outside 0 to 1, is a caller's mistake
+that panics where it's made.
+
+**Only tested**
+- The order of different scopes' events, and that the outcome doesn't depend on how often you poll.
+  tests/model.tests compares every call with a slow model, on scales from microseconds to years.
+- That finished scopes leave no empty entries behind, and that trees of a million scopes get through
+  (test/scale.stet). The figures above for time and memory were measured, and no test enforces them.
+- What the examples print, and the text of an id or a failure.
