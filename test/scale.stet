@@ -1,6 +1,7 @@
 // Runs large trees of each shape through the package. Work that grew with the square of a tree's
 // size, or recursion on its depth, wouldn't get through these.
 import deadlines { Event, ScopeId, Scopes, Share }
+import tasks
 
 type Reason = shutdown
 
@@ -47,6 +48,22 @@ fn deep(is_from_the_bottom: Bool) {
   finish_all(edit scopes, chain, start)
 }
 
+// A recursive job starts a side job at each level. It's cancelled, and returns from the bottom up
+// while the side jobs are still cleaning up.
+fn unwinding() {
+  var scopes = Scopes<Reason>.new(), side_jobs = List<ScopeId>()
+  var chain: List<ScopeId> = [scopes.open(start + 1h, start, grace: 1s)]
+  for i in 1..size / 2 {
+    side_jobs.push(scopes.open_child(chain[i - 1], :inherit, start, grace: 1s))
+    chain.push(scopes.open_child(chain[i - 1], :inherit, start, grace: 1s))
+  }
+
+  scopes.cancel(chain[0], :shutdown, start)
+  check_cancelled(scopes.poll(start), chain.size + side_jobs.size)
+  finish_all(edit scopes, chain.reversed(), start)
+  finish_all(edit scopes, side_jobs, start)
+}
+
 // A server's requests come and go, each with one call that finishes in time.
 fn turnover() {
   var scopes = Scopes<Reason>.new()
@@ -60,9 +77,10 @@ fn turnover() {
   }
 }
 
-fn timed<E>(name: Str, run: fn() fails E) fails E {
+// Each run takes a few seconds at most, so the limit leaves room for a much slower machine.
+fn timed<E: Copy>(name: Str, run: fn() fails E) {
   began = Clock.monotonic()
-  run()
+  tasks.isolated(limits: tasks.Limits { cpu: :total(40s) }, () => run())
   Console.print("{name}: {(Clock.monotonic() - began).ms()} ms")
 }
 
@@ -71,4 +89,5 @@ fn main() {
   timed("wide", () => wide())
   timed("deep, from the top", () => deep(false))
   timed("deep, from the bottom", () => deep(true))
+  timed("unwinding", () => unwinding())
 }
