@@ -21,6 +21,7 @@
 9. A scope's latest event says when its grace period really ends.
 10. A cancelled scope overruns when its grace period ends, and never sooner. That's reported once.
 11. A caller that sleeps until `next_poll` misses nothing.
+12. The scopes that a finished scope leaves behind don't slow down each ancestor in turn.
 
 ## Other rules that a user would notice
 - A child that's opened in a cancelled scope is cancelled from the start, with its parent's reason,

@@ -67,9 +67,10 @@ a manoeuvre with time to park. Run one with `stet run examples/robot.stet`.
   an id only with the tree that gave it out.
 - **Time that goes backwards** counts as the latest time that the tree has been given.
 
-A call costs about log n for each scope that it changes, and `finish` also visits the scope's
-unfinished children. A tree may be any depth. Opening, timing out and finishing a million scopes
-takes a few seconds, and about 350 MB if all are open at once.
+Averaged over many calls, a call costs about log n for each scope that it changes, and for each
+unfinished child that was opened in one of those. A tree may be any depth, and its scopes may finish
+in any order. Opening, timing out and finishing a million scopes takes a few seconds, and about
+350 MB if all are open at once.
 
 ## What's proved
 These hold for any sequence of calls and for times of any size. "The time" is the latest that the
@@ -119,6 +120,8 @@ that panics where it's made.
 **Only tested**
 - The order of different scopes' events, and that the outcome doesn't depend on how often you poll.
   tests/model.tests compares every call with a slow model, on scales from microseconds to years.
-- That finished scopes leave no empty entries behind, and that trees of a million scopes get through
-  (test/scale.stet). The figures above for time and memory were measured, and no test enforces them.
+- That finished scopes leave no empty entries behind.
+- Speed. Trees of a million scopes (test/scale.stet), and smaller ones of many shapes
+  (test/shapes.stet), have to get through within a generous limit on CPU time. The figures above for
+  time and memory were measured.
 - What the examples print, and the text of an id or a failure.

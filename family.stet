@@ -1,76 +1,150 @@
 // Which scope is inside which. The links can be followed both ways.
 
 import ./deadlines { ScopeId }
+import ./orphans { Orphans }
 
-// A scope that has no children has no entry in `children`.
+// A scope's parent is its nearest unfinished ancestor. It's that parent's own child if it was
+// opened there, and otherwise it's an orphan. A scope with no own children has no entry for them.
 pub type Family {
-  pub readonly parents: Map<ScopeId, ScopeId>,
-  children: Map<ScopeId, Set<ScopeId>>,
+  pub readonly parents: ProofOnly<SpecMap<ScopeId, ScopeId>>,  // Both kinds of link together.
+  pub readonly orphans: Orphans,
+  own_parents: Map<ScopeId, ScopeId>,
+  own_children: Map<ScopeId, Set<ScopeId>>,
 }
-  claim every child, parent in @parents { @children.has(parent) and @children[parent].has(child) }
-  claim every parent, children in @children {
-    every child in children { @parents.get(child) == parent }
+  claim every id: ScopeId {
+    @parents.get(id) == (@own_parents.get(id) else @orphans.guardian_of(id))
+  }
+  claim every child, _ in @own_parents { not @orphans.by_id.has(child) }
+  claim every child, parent in @own_parents {
+    @own_children.has(parent) and @own_children[parent].has(child)
+  }
+  claim every parent, children in @own_children {
+    every child in children { @own_parents.get(child) == parent }
   }
 
 pub fn Family.new() -> Family {
-  claim result.parents.is_empty()
+  claim result.parents.is_empty() and result.orphans.by_id.is_empty()
 
-  Family { parents: Map(), children: Map() }
+  Family {
+    parents: proof_only(SpecMap<ScopeId, ScopeId>()),
+    orphans: Orphans.new(),
+    own_parents: Map(),
+    own_children: Map(),
+  }
 }
 
-pub fn Family.children_of(self, parent: ScopeId) -> List<ScopeId> {
+pub fn Family.parent_of(self, id: ScopeId) -> ScopeId? {
+  claim result == @parents.get(id)
+
+  @own_parents.get(id) else @orphans.guardian_of(id)
+}
+
+pub fn Family.own_children_of(self, parent: ScopeId) -> List<ScopeId> {
   claim every child in result { @parents.get(child) == parent }
   claim every child, its_parent in @parents {
-    if its_parent == parent { result.has(child) }
+    if its_parent == parent { result.has(child) or @orphans.by_id.has(child) }
   }
 
-  if @children.get(parent) is some(children) { children.keys() } else { [] }
+  if @own_children.get(parent) is some(children) { children.keys() } else { [] }
+}
+
+// A scope's children, apart from the orphans whose grace periods are known to end by this time.
+pub fn Family.children_that_may_outlast(
+  self,
+  parent: ScopeId,
+  time: MonotonicTime,
+) -> List<ScopeId> {
+  claim every child in result { @parents.get(child) == parent }
+  claim every child, its_parent in @parents {
+    if its_parent == parent {
+      result.has(child) or (@orphans.latest_end_of(child) is some(end) and end <= time)
+    }
+  }
+
+  @own_children_of(parent) + @orphans.outlasting(parent, time)
 }
 
 pub fn Family.link(edit self, child: ScopeId, parent: ScopeId) {
   proved require not @parents.has(child)
-  claim @parents.get(child) == parent
+  claim @parents.get(child) == parent and identical(@orphans, old @orphans)
   claim every other: ScopeId {
     other == child or @parents.get(other) == (old @parents).get(other)
   }
 
-  @parents[child] = parent
-  _ = @children.get_or_insert(parent, Set()).add(child)
+  @parents = proof_only(@parents.with_entry(child, parent))
+  @own_parents[child] = parent
+  _ = @own_children.get_or_insert(parent, Set()).add(child)
+}
+
+// Makes an orphan of a child whose parent is about to be removed. It may be one already.
+pub fn Family.make_orphan(edit self, child: ScopeId, parent: ScopeId, latest_end: MonotonicTime) {
+  proved require @parents.get(child) == parent
+  claim identical(@parents, old @parents) and @orphans.latest_end_of(child) == latest_end
+  claim every other: ScopeId {
+    other == child or @orphans.latest_end_of(other) == (old @orphans).latest_end_of(other)
+  }
+
+  unlink(edit @own_parents, edit @own_children, child)
+  @orphans.put(child, parent, latest_end)
 }
 
 // Takes a scope out of the tree. Its children move up to its parent, if it has one.
 pub fn Family.remove(edit self, id: ScopeId) {
-  claim not @parents.has(id)
+  proved require every child, parent in @parents {
+    if parent == id { child != id and @orphans.by_id.has(child) }
+  }
+
+  claim not @parents.has(id) and not @orphans.by_id.has(id)
   claim every other: ScopeId {
     other == id or @parents.get(other) == (old self).parent_without(other, id)
   }
 
-  parent = @unlink(id)
-  children = @children_of(id)
-  for index, child in children {
-    invariant every other: ScopeId {
-      other == id
-        or @parents.get(other)
-          == if children[..index].has(other) { parent } else { (old @parents).get(other) }
-    }
+  claim every other, orphan in @orphans.by_id {
+    (old @orphans).latest_end_of(other) == orphan.latest_end
+  }
 
-    _ = @unlink(child)
-    if parent is some(grandparent) { @link(child, grandparent) }
+  parent = @parent_of(id)
+  @parents = proof_only(@parents_without(id, @parents.keys()))
+  unlink(edit @own_parents, edit @own_children, id)
+  @orphans.remove(id)
+  match parent {
+    some(grandparent) => @orphans.hand_over(id, grandparent)
+    none => _ = @orphans.release(id)
   }
 }
 
-// Returns the parent that the child had.
-fn Family.unlink(edit self, child: ScopeId) -> ScopeId? {
-  claim result == (old @parents).get(child) and not @parents.has(child)
-  claim every other: ScopeId {
-    other == child or @parents.get(other) == (old @parents).get(other)
+// Does nothing if the scope is no parent's own child.
+fn unlink(
+  edit parents: Map<ScopeId, ScopeId>,
+  edit children: Map<ScopeId, Set<ScopeId>>,
+  child: ScopeId,
+) {
+  proved require if parents.get(child) is some(parent) { children.has(parent) }
+
+  parent = parents.swap_remove(child) else return
+  edit siblings = children[parent]
+  _ = siblings.swap_remove(child)
+  if siblings.is_empty() { _ = children.swap_remove(parent) }
+}
+
+// The parents that some scopes have once `removed` has gone.
+spec fn Family.parents_without(
+  self,
+  removed: ScopeId,
+  ids: [ScopeId],
+) -> SpecMap<ScopeId, ScopeId> {
+  claim every id: ScopeId {
+    result.get(id)
+      == if id != removed and ids.has(id) { @parent_without(id, removed) } else { none }
   }
 
-  parent = try @parents.swap_remove(child)
-  edit siblings = @children[parent]
-  _ = siblings.swap_remove(child)
-  if siblings.is_empty() { _ = @children.swap_remove(parent) }
-  parent
+  id = ids.last() else return SpecMap<ScopeId, ScopeId>()
+  rest = @parents_without(removed, ids[..ids.size - 1])
+  if id != removed and @parent_without(id, removed) is some(parent) {
+    rest.with_entry(id, parent)
+  } else {
+    rest
+  }
 }
 
 // The nearest ancestor of a scope, not counting `skipped`.

@@ -92,6 +92,8 @@ pub fn Orphans.hand_over(edit self, giver: ScopeId, receiver: ScopeId) {
       and @latest_end_of(id) == (old self).latest_end_of(id)
   }
 
+  if not @group_of.has(giver) { return }
+
   moving = @release(if @count(giver) > @count(receiver) { receiver } else { giver })
   if @group_of.has(giver) { @reassign_group(giver, receiver) }
 

@@ -34,6 +34,9 @@ pub type Tree<Reason: Owned + Copy> {
     if scope.state is :overrun(_) { scope.grace_end <= @now }
   }
 
+  // An orphan has been cancelled, and its grace period ends by the time that the family has for it.
+  claim every id, orphan in @family.orphans.by_id { @registry.is_over_by(id, orphan.latest_end) }
+
   claim every pub method except [take_events] { @registry.follows(old @registry) }
 
 pub fn Tree.new() -> Tree<Reason> {
@@ -148,21 +151,11 @@ pub fn Tree.add_child(
   parent = @registry.scopes[parent_id]
   id = @registry.add(min(wanted_deadline, parent.deadline), grace, parent.grace_end)
   @family.link(id, parent_id)
-
-  // The other links don't involve the new scope. Saying so makes the proof much quicker.
-  prove every child, above in @family.parents {
-    above.number < child.number
-      and (old @registry).scopes.has(above)
-      and above != id
-      and if child == id { above == parent_id } else { (old @family).parents.get(child) == above }
-  }
-
   if parent.cancellation() is some(cancellation) {
     _ = @registry.cancel(id, cancellation, parent.grace_end)
   }
 
-  // No other scope has changed, so the tree's claims only have to be shown for this one.
-  prove @registry.keeps_others(old @registry, id) and @registry.scopes[id].state is not :overrun(_)
+  proof new_child_keeps_the_rules(old self, @registry, @family, id, parent_id)
   id
 }
 
@@ -212,6 +205,10 @@ fn spread<Reason: Owned + Copy>(
     parent.number < child.number and registry.is_within(child, parent)
   }
 
+  proved require every id, orphan in family.orphans.by_id {
+    registry.is_over_by(id, orphan.latest_end)
+  }
+
   claim not registry.is_running(top) and registry.weight() < (old registry).weight()
   claim registry.events.size > old registry.events.size
   claim registry.has_scopes_of(old registry) and registry.follows(old registry)
@@ -247,7 +244,7 @@ fn spread<Reason: Owned + Copy>(
         or identical(registry.scopes.get(other), (old registry).scopes.get(other))
     }
 
-    grace_limit = match family.parents.get(id) {
+    grace_limit = match family.parent_of(id) {
       some(parent) => registry.scopes[parent].grace_end
       none => MonotonicTime.distant_future()
     }
@@ -269,7 +266,18 @@ fn spread<Reason: Owned + Copy>(
       }
     }
 
-    if has_changed { pending.append(family.children_of(id)) }
+    // An orphan that isn't visited is within this scope's new grace period already.
+    prove every child, parent in family.parents {
+      if parent == id and family.orphans.latest_end_of(child) is some(end) {
+        (old registry).is_within(child, id)
+          and registry.is_over_by(child, end)
+          and (end > registry.scopes[id].grace_end or registry.is_within(child, id))
+      }
+    }
+
+    if has_changed {
+      pending.append(family.children_that_may_outlast(id, registry.scopes[id].grace_end))
+    }
   }
 }
 
@@ -319,7 +327,7 @@ pub fn Tree.finish(edit self, id: ScopeId) -> Scope<Reason>? {
   }
 
   spec before = self
-  @family.remove(id)
+  remove_from_family(edit @family, @registry, id)
   prove every child, parent in @family.parents {
     child != id and parent != id and before.registry.is_within(child, parent)
   }
@@ -349,7 +357,7 @@ fn Tree.cancel_children(edit self, id: ScopeId) {
   )
 
   cancellation = Cancellation<Reason> { cause: :parent_finished, origin: id, at: @now }
-  children = @family.children_of(id)
+  children = @family.own_children_of(id)
   for index, child in children {
     invariant @now == old @now and identical(@family, old @family)
     invariant @registry.has_scopes_of(old @registry) and @registry.follows(old @registry)
@@ -378,6 +386,51 @@ fn Tree.cancel_children(edit self, id: ScopeId) {
   } by {
     stops_with_children(self, other, id)
   }
+}
+
+// Leaves a finishing scope's children to its parent, as orphans. Those that were orphans already
+// are only visited if their grace periods have been shortened since.
+fn remove_from_family<Reason: Owned + Copy>(
+  edit family: Family,
+  registry: Registry<Reason>,
+  id: ScopeId,
+) {
+  proved require every child, parent in family.parents {
+    parent.number < child.number
+      and registry.scopes.has(child)
+      and registry.scopes.has(parent)
+      and (parent != id or not registry.is_running(child))
+  }
+
+  proved require every child, orphan in family.orphans.by_id {
+    registry.is_over_by(child, orphan.latest_end)
+  }
+
+  claim not family.parents.has(id) and not family.orphans.by_id.has(id)
+  claim every other: ScopeId {
+    other == id or family.parents.get(other) == (old family).parent_without(other, id)
+  }
+
+  claim every child, orphan in family.orphans.by_id {
+    registry.is_over_by(child, orphan.latest_end)
+  }
+
+  scope = registry.scopes.get(id) else return
+  children = family.children_that_may_outlast(id, scope.grace_end)
+  for index, child in children {
+    invariant identical(family.parents, old family.parents)
+    invariant every other, parent in family.parents {
+      parent != id or family.orphans.by_id.has(other) or children[index..].has(other)
+    }
+
+    invariant every other, orphan in family.orphans.by_id {
+      registry.is_over_by(other, orphan.latest_end)
+    }
+
+    family.make_orphan(child, id, registry.scopes[child].grace_end)
+  }
+
+  family.remove(id)
 }
 
 pub fn Tree.take_events(edit self) -> List<Event<Reason>> {
