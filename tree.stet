@@ -339,7 +339,8 @@ pub fn Tree.finish(edit self, id: ScopeId) -> Scope<Reason>? {
   @registry.remove(id)
 }
 
-// Cancels whatever is still running inside a scope that's about to finish.
+// Cancels whatever is still running inside a scope that's about to finish. Its orphans needn't be
+// visited, since they've been cancelled already.
 fn Tree.cancel_children(edit self, id: ScopeId) {
   claim @now == old @now and identical(@family, old @family)
   claim @registry.has_scopes_of(old @registry) and @registry.follows(old @registry)
@@ -359,16 +360,22 @@ fn Tree.cancel_children(edit self, id: ScopeId) {
   cancellation = Cancellation<Reason> { cause: :parent_finished, origin: id, at: @now }
   children = @family.own_children_of(id)
   for index, child in children {
+    // Only the registry changes.
     invariant @now == old @now and identical(@family, old @family)
     invariant @registry.has_scopes_of(old @registry) and @registry.follows(old @registry)
     invariant @registry.only_cancelled_with(cancellation, old @registry)
-    invariant @registry.spares_time_until(@now, old @registry)
     invariant every done in children[..index] { not @registry.is_running(done) }
+
+    // No grace period is cut to end in the past.
+    invariant @registry.spares_time_until(@now, old @registry)
+
+    // Only descendants stop.
     invariant every other: ScopeId {
       (other != id and @family.is_under(other, id))
         or @registry.is_running(other) == (old @registry).is_running(other)
     }
 
+    // The finishing scope itself is left alone.
     invariant identical(@registry.scopes.get(id), (old @registry).scopes.get(id))
     invariant @gives_grace_due(old @registry)
 
