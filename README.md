@@ -60,12 +60,15 @@ a manoeuvre with time to park. Run one with `stet run examples/robot.stet`.
 - **Grace periods** start at the cancellation, and are 0 unless you give one. A parent's covers its
   children's, so give the parent enough. If cancelling an ancestor leaves less time to a scope
   that's already cleaning up, that scope gets a `:grace_shortened` event.
+- **A child of a cancelled scope** is cancelled from the start, and its grace period counts from its
+  parent's cancellation, so it may have overrun by the time it's opened. Don't use one for cleanup.
 - **Overrun cleanup.** A cancelled scope that hasn't finished when its grace period ends gets one
   `:overran` event, and its state becomes `:overrun`. With no grace period, that happens at once.
 - **Ids and discarding.** Finishing a scope discards it, and nothing else does. Its id is never used
   again. An event that was already waiting is still delivered, so it may name a finished scope. Use
-  an id only with the tree that gave it out.
-- **Time that goes backwards** counts as the latest time that the tree has been given.
+  an id only with the tree that gave it out: in another, it silently names an unrelated scope.
+- **Time that goes backwards** counts as the latest time that the tree has been given. So a time
+  that's too far ahead can't be taken back. Never pass `distant_future()` as `now`.
 
 Averaged over many calls, a call costs about log n for each scope that it changes, and for each
 unfinished child that was opened in one of those. A tree may be any depth, and its scopes may finish
@@ -95,7 +98,8 @@ tree has been given, and a sum that would pass either end of time stops there.
   and time. A child that's opened in a cancelled parent gets the parent's.
 
 **Grace periods**
-- A child's grace period never ends after its parent's does.
+- A child's grace period never ends after its parent's does. For a parent that finishes in time,
+  that's the latest that its grace period could have ended, counting from its deadline.
 - A scope gets all the grace that it asked for, counted from its cancellation or its deadline,
   whichever is earlier. If its parent's grace period ends sooner, it gets until then, even once that
   parent has finished. Only `cancel` and `finish` can bring an end forward, and never into the past.
@@ -111,8 +115,9 @@ tree has been given, and a sum that would pass either end of time stops there.
   after it returns something. It's none only if nothing is due before `distant_future()`.
 - Every call ends, and the package's own code can't panic, short of opening 2^63 scopes.
 
-The proofs are checked for reasons of type Int and for those of the examples. They take each id to
-be from the tree that it's given to, which nothing checks.
+The proofs are checked for reasons of type Int and for those of the examples. Your own `stet prove`
+checks some of them again for your type, which takes about a minute the first time. They take each
+id to be from the tree that it's given to, which nothing checks.
 
 **Checked at run time:** a negative grace period, or a share outside 0 to 1, is a caller's mistake
 that panics where it's made.
