@@ -115,9 +115,9 @@ tree has been given, and a sum that would pass either end of time stops there.
   after it returns something. It's none only if nothing is due before `distant_future()`.
 - Every call ends, and the package's own code can't panic, short of opening 2^63 scopes.
 
-The proofs are checked for reasons of type Int and for those of the examples. Your own `stet prove`
-checks some of them again for your type, which takes about a minute the first time. They take each
-id to be from the tree that it's given to, which nothing checks.
+The proofs take each id to be from the tree that it's given to, which nothing checks. They're checked
+for reasons of type Int and for those of the examples. Your own `stet prove` checks some of them
+again for your type, which takes about a minute the first time.
 
 **Checked at run time:** a negative grace period, or a share outside 0 to 1, is a caller's mistake
 that panics where it's made.
