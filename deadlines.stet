@@ -26,11 +26,12 @@ ScopeId is Shown {
 pub type Share = shares.Share
 
 // The deadline that a child asks for. If its parent's is earlier, it gets that instead. A share is
-// of the time that the parent has left when the child is opened.
+// of the time that the parent has left when the child is opened. For a cleanup scope, the end of
+// its owner's grace period takes the place of the parent's deadline.
 pub type Limit = at(MonotonicTime) | after(Duration) | share(Share) | inherit
 
 // How long a scope may spend on cleanup, counted from its cancellation. It gets less if its
-// parent's grace period ends sooner.
+// parent's or owner's grace period ends sooner.
 pub type Grace = Duration where it >= 0s
 
 pub type Cause<Reason: Owned + Copy> = deadline | requested(Reason) | parent_finished
@@ -77,6 +78,23 @@ pub data ParentFinished { parent: ScopeId }
 
 ParentFinished is Shown {
   fn text(self) -> Text { "{@parent} has finished, so it can't have a new child" }
+}
+
+// A cleanup scope can only be opened while its owner is cleaning up.
+pub data NotCleaningUp { owner: ScopeId, state: OwnerState }
+
+pub type OwnerState = running | overrun | finished
+
+NotCleaningUp is Shown {
+  fn text(self) -> Text {
+    problem = match @state {
+      :running => "is still running"
+      :overrun => "has overrun"
+      :finished => "has finished"
+    }
+
+    "{@owner} {problem}, so it can't have a new cleanup scope"
+  }
 }
 
 // Holds the scopes that have been opened and not yet finished.
@@ -196,6 +214,25 @@ pub fn Scopes.open_child(
   @tree.advance(now)
   scope = @tree.registry.scopes.get(parent) else fail ParentFinished { parent }
   @tree.add_child(parent, limit.deadline(scope.deadline, @tree.now), grace)
+}
+
+// Opens a scope for the cleanup of a cancelled one, which is its owner. It starts out running, and
+// has until the owner's grace period ends at most. It isn't the owner's child, so what happens
+// above the owner can shorten its time but doesn't cancel it.
+pub fn Scopes.open_cleanup(
+  edit self,
+  owner: ScopeId,
+  limit: Limit,
+  now: MonotonicTime,
+  grace: Grace = 0s,
+) -> ScopeId fails NotCleaningUp {
+  @tree.advance(now)
+  scope = @tree.registry.scopes.get(owner) else fail NotCleaningUp { owner, state: :finished }
+  match scope.state {
+    :running => fail NotCleaningUp { owner, state: :running }
+    :overrun(_) => fail NotCleaningUp { owner, state: :overrun }
+    :cleaning_up(_) => @tree.add_cleanup(owner, limit.deadline(scope.grace_end, @tree.now), grace)
+  }
 }
 
 // Cancels a scope and its descendants. It does nothing to one that's already cancelled or finished.

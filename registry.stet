@@ -6,6 +6,7 @@ import ./deadlines { Cancellation, Change, Event, Grace, ScopeId, State }
 
 // While a scope is running, `grace_end` is the latest that its grace period could end.
 pub data Scope<Reason: Owned + Copy> {
+  cleanup_depth: Int,  // How many cleanup scopes it was opened within, counting itself.
   deadline: MonotonicTime,
   grace: Grace,
   grace_end: MonotonicTime,
@@ -116,10 +117,11 @@ pub fn Registry.add(
   deadline: MonotonicTime,
   grace: Grace,
   grace_limit: MonotonicTime,
+  cleanup_depth: Int,
 ) -> ScopeId {
   claim every id, _ in old @scopes { id.number < result.number }
   claim @is_running(result) and @scopes[result].deadline == deadline
-  claim @scopes[result].grace == grace
+  claim @scopes[result].grace == grace and @scopes[result].cleanup_depth == cleanup_depth
   claim @scopes[result].grace_end == min(deadline + grace, grace_limit)
   claim @keeps_others(old self, result)
   claim @follows(old self) and not (old self).has_finished(result)
@@ -127,6 +129,7 @@ pub fn Registry.add(
   id = ScopeId { number: @next_number }
   @next_number += 1
   @scopes[id] = Scope {
+    cleanup_depth,
     deadline,
     grace,
     grace_end: min(deadline + grace, grace_limit),

@@ -1,4 +1,8 @@
 // The rules of nesting: what a scope takes from its parent, and how a cancellation spreads.
+//
+// A cleanup scope is linked to its owner as a child is to its parent, so inside the package
+// "parent" and "child" cover those too. What sets it apart is its greater `cleanup_depth`. A
+// scope's descendants are only those under it that have the same depth as it has.
 
 part proofs/tree
 
@@ -136,7 +140,7 @@ fn Tree.time_out(edit self, id: ScopeId) {
 }
 
 pub fn Tree.add_root(edit self, deadline: MonotonicTime, grace: Grace) -> ScopeId {
-  @registry.add(deadline, grace, MonotonicTime.distant_future())
+  @registry.add(deadline, grace, MonotonicTime.distant_future(), cleanup_depth: 0)
 }
 
 // The child of a cancelled scope is cancelled from the start, along with its parent.
@@ -149,13 +153,30 @@ pub fn Tree.add_child(
   proved require @registry.scopes.has(parent_id)
 
   parent = @registry.scopes[parent_id]
-  id = @registry.add(min(wanted_deadline, parent.deadline), grace, parent.grace_end)
+  deadline = min(wanted_deadline, parent.deadline)
+  id = @registry.add(deadline, grace, parent.grace_end, parent.cleanup_depth)
   @family.link(id, parent_id)
   if parent.cancellation() is some(cancellation) {
     _ = @registry.cancel(id, cancellation, parent.grace_end)
   }
 
   proof new_child_keeps_the_rules(old self, @registry, @family, id, parent_id)
+  id
+}
+
+// A cleanup scope runs in its owner's grace period.
+pub fn Tree.add_cleanup(
+  edit self,
+  owner_id: ScopeId,
+  wanted_deadline: MonotonicTime,
+  grace: Grace,
+) -> ScopeId {
+  proved require @registry.scopes.has(owner_id)
+
+  owner = @registry.scopes[owner_id]
+  deadline = min(wanted_deadline, owner.grace_end)
+  id = @registry.add(deadline, grace, owner.grace_end, owner.cleanup_depth + 1)
+  @family.link(id, owner_id)
   id
 }
 

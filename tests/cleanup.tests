@@ -1,0 +1,88 @@
+import deadlines { Cancellation, Cause, Change, NotCleaningUp, ScopeId, Scopes, Share, State }
+import ./helpers { at }
+
+type Reason = obstacle | battery_low
+
+// Returns the tree, Mission and its child Dock.
+fn docking(mission_grace: Duration = 2s) -> (Scopes<Reason>, ScopeId, ScopeId) {
+  var scopes = Scopes<Reason>.new()
+  mission = scopes.open(at(60s), at(0s), mission_grace)
+  dock = scopes.open_child(mission, :after(20s), at(0s), grace: 6s)
+  (scopes, mission, dock)
+}
+
+fn abandon(edit scopes: Scopes<Reason>, dock: ScopeId) {
+  scopes.cancel(dock, :obstacle, at(3s))
+  expect poll(edit scopes, 3s) == [(dock, :cancelled(why(:requested(:obstacle), dock, 3s)), 9s)]
+}
+
+fn why(cause: Cause<Reason>, origin: ScopeId, time: Duration) -> Cancellation<Reason> {
+  Cancellation { cause, origin, at: at(time) }
+}
+
+// Each event's scope, change and grace end.
+fn poll(edit scopes: Scopes<Reason>, time: Duration) -> List<(ScopeId, Change<Reason>, Duration)> {
+  scopes.poll(at(time)).map(event => (event.scope, event.change, event.grace_end - at(0s)))
+}
+
+// An unfinished scope's state, deadline and grace end.
+fn status(
+  edit scopes: Scopes<Reason>,
+  id: ScopeId,
+  time: Duration,
+) -> (State<Reason>, Duration, Duration) {
+  found = scopes.status(id, at(time)) else panic("the scope has finished")
+  (found.state, found.deadline - at(0s), found.grace_end - at(0s))
+}
+
+test "parking goes in steps that share the grace period" {
+  var (scopes, _, dock) = docking()
+  abandon(edit scopes, dock)
+  park = scopes.open_cleanup(dock, :inherit, at(3s))
+  expect status(edit scopes, park, 3s) == (:running, 9s, 9s)
+
+  arm = scopes.open_child(park, :share(Share(1, 3)), at(3s))
+  expect status(edit scopes, arm, 3s) == (:running, 5s, 5s)
+  expect scopes.finish(arm, at(4s)) == :in_time
+  drive = scopes.open_child(park, :share(Share(1, 2)), at(4s))
+  expect status(edit scopes, drive, 4s) == (:running, 6.5s, 6.5s)
+
+  for id in [drive, park] { expect scopes.finish(id, at(6s)) == :in_time }
+  expect scopes.finish(dock, at(6s)) == :cleaned_up(why(:requested(:obstacle), dock, 3s))
+  expect poll(edit scopes, 10s).is_empty()
+}
+
+test "an owner whose timeout nobody polled can have several cleanup scopes" {
+  var (scopes, _, dock) = docking()
+  a = scopes.open_cleanup(dock, :share(Share(1, 2)), at(22s), grace: 1s)
+  b = scopes.open_cleanup(dock, :after(10s), at(22s), grace: 5s)
+  expect status(edit scopes, a, 22s) == (:running, 24s, 25s)
+  expect status(edit scopes, b, 22s) == (:running, 26s, 26s)
+
+  expect poll(edit scopes, 22s) == [(dock, :cancelled(why(:deadline, dock, 20s)), 26s)]
+  expect scopes.next_poll() == at(24s)
+  expect poll(edit scopes, 25s)
+    == [(a, :cancelled(why(:deadline, a, 24s)), 25s), (a, :overran, 25s)]
+}
+
+test "a refusal says whether the owner is running, has overrun or has finished" {
+  var (scopes, _, dock) = docking()
+  expect scopes.open_cleanup(dock, :inherit, at(1s)) fails NotCleaningUp { state: :running, .. }
+  abandon(edit scopes, dock)
+  expect scopes.open_cleanup(dock, :inherit, at(9s)) fails NotCleaningUp { state: :overrun, .. }
+  _ = scopes.finish(dock, at(9s))
+  expect scopes.open_cleanup(dock, :inherit, at(9s)) fails NotCleaningUp { state: :finished, .. }
+
+  // Nothing was opened, so nothing times out.
+  expect poll(edit scopes, 59s) == [(dock, :overran, 9s)]
+}
+
+test "a refusal's text names the owner and its state" {
+  (_, _, owner) = docking()
+  (refusal, problem) = each(
+    (NotCleaningUp { owner, state: :running }, "is still running"),
+    (NotCleaningUp { owner, state: :overrun }, "has overrun"),
+    (NotCleaningUp { owner, state: :finished }, "has finished"),
+  )
+  expect "{refusal}" == "scope 2 {problem}, so it can't have a new cleanup scope"
+}
