@@ -43,8 +43,8 @@ pub data Cancellation<Reason: Owned + Copy> {
   at: MonotonicTime,  // For a timeout, it's the deadline, however much later that was noticed.
 }
 
-// A scope is `cancelled` at most once, and that's its first event. It has `grace_shortened` if an
-// ancestor is cancelled later and leaves it less time, and `overran` if its grace period ends
+// A scope is `cancelled` at most once, and that's its first event. It has `grace_shortened` if a
+// scope above it is cancelled later and leaves it less time, and `overran` if its grace period ends
 // before it finishes.
 pub type Change<Reason: Owned + Copy> = cancelled(Cancellation<Reason>) | grace_shortened | overran
 
@@ -236,6 +236,7 @@ pub fn Scopes.open_cleanup(
 }
 
 // Cancels a scope and its descendants. It does nothing to one that's already cancelled or finished.
+// The cleanup scopes that its descendants own carry on, though they may be left less time.
 pub fn Scopes.cancel(edit self, id: ScopeId, take reason: Reason, now: MonotonicTime) {
   claim @tree.now == max(old @tree.now, now)
   claim every other: ScopeId {
@@ -270,9 +271,9 @@ pub fn Scopes.cancel(edit self, id: ScopeId, take reason: Reason, now: Monotonic
   @tree.cancel(id, Cancellation { cause: :requested(reason), origin: id, at: @tree.now })
 }
 
-// Says that a scope's work has ended, cancels any descendants that are still running, and discards
-// the scope. Call it for every scope, even a cancelled one. Returns none if the scope had already
-// finished.
+// Says that a scope's work has ended, and discards the scope. Its children, its cleanup scopes and
+// their descendants are cancelled if they're still running. Call it for every scope, even a
+// cancelled one. Returns none if the scope had already finished.
 pub fn Scopes.finish(edit self, id: ScopeId, now: MonotonicTime) -> Outcome<Reason>? {
   claim @tree.now == max(old @tree.now, now)
   claim (result is none) == not (old @tree.registry).scopes.has(id)

@@ -29,6 +29,11 @@ pub fn Scope.cancellation(self) -> Cancellation<Reason>? {
   }
 }
 
+// The latest deadline that a scope under this one may have.
+pub fn Scope.deadline_limit(self, inner: Scope<Reason>) -> MonotonicTime {
+  if inner.cleanup_depth > @cleanup_depth { @grace_end } else { @deadline }
+}
+
 // When the scope's grace period would end if no ancestor limited it. It starts at the deadline, or
 // at the cancellation if that's earlier.
 pub spec fn Scope.full_grace_end(self) -> MonotonicTime {
@@ -182,6 +187,35 @@ pub fn Registry.cancel(
   true
 }
 
+// Brings a scope's deadline and grace end forward to these limits, without cancelling it. Only a
+// cancelled scope's new grace end is reported. Returns whether anything changed.
+pub fn Registry.shorten(
+  edit self,
+  id: ScopeId,
+  deadline_limit: MonotonicTime,
+  grace_limit: MonotonicTime,
+) -> Bool {
+  proved require @scopes.has(id)
+
+  scope = @scopes[id]
+  if scope.deadline <= deadline_limit and scope.grace_end <= grace_limit { return false }
+
+  shortened = Scope {
+    ..scope,
+    deadline: min(scope.deadline, deadline_limit),
+    grace_end: min(scope.grace_end, grace_limit),
+  }
+
+  if scope.state is not :running and grace_limit < scope.grace_end {
+    @update(id, shortened, :grace_shortened)
+  } else {
+    move_timer(edit @timers, id, scope.due(), shortened.due())
+    @scopes[id] = shortened
+  }
+
+  true
+}
+
 pub fn Registry.mark_overrun(edit self, id: ScopeId, cancellation: Cancellation<Reason>) {
   proved require @scopes.has(id) and identical(@scopes[id].state, :cleaning_up(cancellation))
   claim @scopes.has(id) and @keeps_others(old self, id)
@@ -237,10 +271,19 @@ fn Registry.update(edit self, id: ScopeId, take scope: Scope<Reason>, take chang
   claim @weight() == (old self).weight() - (old @scopes[id]).weight() + (old scope).weight()
   claim @scopes.has(id) and identical(@scopes[id], old scope) and @keeps_others(old self, id)
 
-  if @scopes[id].due() is some(due) { _ = @timers.remove((due, id)) }
-  if scope.due() is some(due) { _ = @timers.put((due, id), ()) }
+  move_timer(edit @timers, id, @scopes[id].due(), scope.due())
   @events.push(Event { scope: id, change, grace_end: scope.grace_end })
   @scopes[id] = scope
+}
+
+fn move_timer(
+  edit timers: SortedMap<(MonotonicTime, ScopeId), ()>,
+  id: ScopeId,
+  old_due: MonotonicTime?,
+  new_due: MonotonicTime?,
+) {
+  if old_due is some(due) { _ = timers.remove((due, id)) }
+  if new_due is some(due) { _ = timers.put((due, id), ()) }
 }
 
 // Whether every scope but one is as it was.

@@ -214,7 +214,7 @@ pub fn Tree.cancel(edit self, top: ScopeId, cancellation: Cancellation<Reason>) 
 
 // Carries a cancellation down from a running scope. A list takes the place of recursion, so that a
 // tree can be any depth. The walk goes on through scopes that were already cancelled, as long as it
-// shortens their grace periods.
+// shortens their grace periods. In the cleanup scopes that those own, it only shortens the time.
 fn spread<Reason: Owned + Copy>(
   edit registry: Registry<Reason>,
   family: Family,
@@ -241,6 +241,7 @@ fn spread<Reason: Owned + Copy>(
     family.is_under(id, top) or identical(registry.scopes.get(id), (old registry).scopes.get(id))
   }
 
+  cancelled_depth = registry.scopes[top].cleanup_depth
   var pending: List<ScopeId> = [top]
   while pending.pop() is some(id) {
     decreases (registry.weight(), pending.size)
@@ -265,13 +266,15 @@ fn spread<Reason: Owned + Copy>(
         or identical(registry.scopes.get(other), (old registry).scopes.get(other))
     }
 
-    grace_limit = match family.parent_of(id) {
-      some(parent) => registry.scopes[parent].grace_end
-      none => MonotonicTime.distant_future()
-    }
-
     spec before = registry
-    has_changed = registry.cancel(id, cancellation, grace_limit)
+    has_changed = match family.parent_of(id) {
+      some(parent) if registry.scopes[id].cleanup_depth > cancelled_depth => {
+        outer = registry.scopes[parent]
+        registry.shorten(id, outer.deadline_limit(registry.scopes[id]), outer.grace_end)
+      }
+      some(parent) => registry.cancel(id, cancellation, registry.scopes[parent].grace_end)
+      none => registry.cancel(id, cancellation, MonotonicTime.distant_future())
+    }
 
     // Only the links to this scope's own children can have been broken.
     prove every child, parent in family.parents {

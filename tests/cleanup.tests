@@ -86,3 +86,93 @@ test "a refusal's text names the owner and its state" {
   )
   expect "{refusal}" == "scope 2 {problem}, so it can't have a new cleanup scope"
 }
+
+test "shortening an owner's grace period brings every later deadline and grace end forward" {
+  var (scopes, mission, dock) = docking()
+  abandon(edit scopes, dock)
+  park = scopes.open_cleanup(dock, :inherit, at(3s))
+  drive = scopes.open_child(park, :at(at(8s)), at(3s), grace: 0.5s)
+  arm = scopes.open_child(park, :at(at(5s)), at(3s), grace: 3s)
+  lamp = scopes.open_child(park, :inherit, at(3s), grace: 4s)
+  scopes.cancel(lamp, :obstacle, at(3.5s))
+  lamp_off = why(:requested(:obstacle), lamp, 3.5s)
+  expect poll(edit scopes, 3.5s) == [(lamp, :cancelled(lamp_off), 7.5s)]
+
+  scopes.cancel(mission, :battery_low, at(4s))
+  expect poll(edit scopes, 4s) == [
+    (mission, :cancelled(why(:requested(:battery_low), mission, 4s)), 6s),
+    (dock, :grace_shortened, 6s),
+    (lamp, :grace_shortened, 6s),
+  ]
+
+  expect scopes.next_poll() == at(5s)
+  for id in [park, drive] { expect status(edit scopes, id, 4s) == (:running, 6s, 6s) }
+  expect status(edit scopes, arm, 4s) == (:running, 5s, 6s)
+  expect status(edit scopes, lamp, 4s) == (:cleaning_up(lamp_off), 6s, 6s)
+  expect scopes.time_left(park, at(4s)) == 2s
+
+  events = poll(edit scopes, 6s)
+  expect events.sorted_by(event => event.0) == [
+    (mission, :overran, 6s),
+    (dock, :overran, 6s),
+    (park, :cancelled(why(:deadline, park, 6s)), 6s),
+    (park, :overran, 6s),
+    (drive, :cancelled(why(:deadline, park, 6s)), 6s),
+    (drive, :overran, 6s),
+    (arm, :cancelled(why(:deadline, arm, 5s)), 6s),
+    (arm, :overran, 6s),
+    (lamp, :overran, 6s),
+  ]
+}
+
+test "finishing an owner cancels its cleanup scopes, which the scopes above still shorten" {
+  var (scopes, mission, dock) = docking()
+  abandon(edit scopes, dock)
+  park = scopes.open_cleanup(dock, :inherit, at(3s), grace: 4s)
+  arm = scopes.open_child(park, :inherit, at(3s), grace: 1s)
+  expect scopes.finish(dock, at(4s)) == :cleaned_up(why(:requested(:obstacle), dock, 3s))
+  left = why(:parent_finished, dock, 4s)
+  expect poll(edit scopes, 4s) == [(park, :cancelled(left), 8s), (arm, :cancelled(left), 5s)]
+
+  scopes.cancel(mission, :battery_low, at(4.5s))
+  expect poll(edit scopes, 4.5s) == [
+    (mission, :cancelled(why(:requested(:battery_low), mission, 4.5s)), 6.5s),
+    (park, :grace_shortened, 6.5s),
+  ]
+
+  expect status(edit scopes, park, 4.5s) == (:cleaning_up(left), 6.5s, 6.5s)
+  expect status(edit scopes, arm, 4.5s) == (:cleaning_up(left), 6.5s, 5s)
+}
+
+test "a cancelled cleanup scope can own another, which outlasts the first owner" {
+  var (scopes, mission, dock) = docking()
+  abandon(edit scopes, dock)
+  park = scopes.open_cleanup(dock, :inherit, at(3s), grace: 4s)
+  scopes.cancel(park, :obstacle, at(4s))
+  brake = scopes.open_cleanup(park, :inherit, at(4s))
+  expect status(edit scopes, brake, 4s) == (:running, 8s, 8s)
+  expect poll(edit scopes, 4s) == [(park, :cancelled(why(:requested(:obstacle), park, 4s)), 8s)]
+
+  scopes.cancel(mission, :battery_low, at(4.5s))
+  expect poll(edit scopes, 4.5s) == [
+    (mission, :cancelled(why(:requested(:battery_low), mission, 4.5s)), 6.5s),
+    (dock, :grace_shortened, 6.5s),
+    (park, :grace_shortened, 6.5s),
+  ]
+
+  _ = scopes.finish(dock, at(5s))
+  expect status(edit scopes, brake, 5s) == (:running, 6.5s, 6.5s)
+  expect scopes.finish(brake, at(6s)) == :in_time
+  expect poll(edit scopes, 6s).is_empty()
+}
+
+test "a cleanup scope that's left no time at all times out at once" {
+  var (scopes, mission, dock) = docking(mission_grace: 0s)
+  abandon(edit scopes, dock)
+  park = scopes.open_cleanup(dock, :inherit, at(3s), grace: 1s)
+  scopes.cancel(mission, :battery_low, at(4s))
+  timeout = why(:deadline, park, 4s)
+  expect scopes.finish(park, at(4s)) == :overran(timeout)
+  expect poll(edit scopes, 4s).filter(event => event.0 == park)
+    == [(park, :cancelled(timeout), 4s), (park, :overran, 4s)]
+}
