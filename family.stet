@@ -5,9 +5,15 @@ import ./orphans { Orphans }
 
 // A scope's parent is its nearest unfinished ancestor. It's that parent's own child if it was
 // opened there, and otherwise it's an orphan. A scope with no own children has no entry for them.
+//
+// `orphans` has every orphan, by the latest of its times that its guardian's grace end limits.
+// That's its own grace end, and also its deadline if it's deeper in cleanup than the guardian is.
+// An orphan in the same cleanup scope as its guardian follows the guardian's deadline, so it's in
+// `orphan_deadlines` too. Outside cleanup scopes, deadlines never move.
 pub type Family {
   pub readonly parents: ProofOnly<SpecMap<ScopeId, ScopeId>>,  // Both kinds of link together.
   pub readonly orphans: Orphans,
+  pub readonly orphan_deadlines: Orphans,
   own_parents: Map<ScopeId, ScopeId>,
   own_children: Map<ScopeId, Set<ScopeId>>,
 }
@@ -28,6 +34,7 @@ pub fn Family.new() -> Family {
   Family {
     parents: proof_only(SpecMap<ScopeId, ScopeId>()),
     orphans: Orphans.new(),
+    orphan_deadlines: Orphans.new(),
     own_parents: Map(),
     own_children: Map(),
   }
@@ -48,7 +55,8 @@ pub fn Family.own_children_of(self, parent: ScopeId) -> List<ScopeId> {
   if @own_children.get(parent) is some(children) { children.keys() } else { [] }
 }
 
-// A scope's children, apart from the orphans whose grace periods are known to end by this time.
+// A scope's children, apart from the orphans that are known to fit a grace period that ends at this
+// time.
 pub fn Family.children_that_may_outlast(
   self,
   parent: ScopeId,
@@ -77,7 +85,13 @@ pub fn Family.link(edit self, child: ScopeId, parent: ScopeId) {
 }
 
 // Makes an orphan of a child whose parent is about to be removed. It may be one already.
-pub fn Family.make_orphan(edit self, child: ScopeId, parent: ScopeId, latest_end: MonotonicTime) {
+pub fn Family.make_orphan(
+  edit self,
+  child: ScopeId,
+  parent: ScopeId,
+  latest_end: MonotonicTime,
+  deadline: MonotonicTime? = none,
+) {
   proved require @parents.get(child) == parent
   claim identical(@parents, old @parents) and @orphans.latest_end_of(child) == latest_end
   claim every other: ScopeId {
@@ -86,6 +100,10 @@ pub fn Family.make_orphan(edit self, child: ScopeId, parent: ScopeId, latest_end
 
   unlink(edit @own_parents, edit @own_children, child)
   @orphans.put(child, parent, latest_end)
+  match deadline {
+    some(time) => @orphan_deadlines.put(child, parent, time)
+    none => @orphan_deadlines.remove(child)
+  }
 }
 
 // Takes a scope out of the tree. Its children move up to its parent, if it has one.
@@ -106,11 +124,8 @@ pub fn Family.remove(edit self, id: ScopeId) {
   parent = @parent_of(id)
   @parents = proof_only(@parents_without(id, @parents.keys()))
   unlink(edit @own_parents, edit @own_children, id)
-  @orphans.remove(id)
-  match parent {
-    some(grandparent) => @orphans.hand_over(id, grandparent)
-    none => _ = @orphans.release(id)
-  }
+  @orphans.pass_up(id, parent)
+  @orphan_deadlines.pass_up(id, parent)
 }
 
 // Does nothing if the scope is no parent's own child.

@@ -7,7 +7,7 @@
 import sorted { SortedMap }
 import ./deadlines { ScopeId }
 
-// An orphan's grace period ends by `latest_end`.
+// The time that's tracked for an orphan, such as its grace period, ends by `latest_end`.
 pub data Orphan { group: Int, latest_end: MonotonicTime }
 
 type Group { guardian: ScopeId, members: SortedMap<(MonotonicTime, ScopeId), ()> }
@@ -50,7 +50,7 @@ pub spec fn Orphans.latest_end_of(self, id: ScopeId) -> MonotonicTime? {
   @by_id.get(id)?.latest_end
 }
 
-// A guardian's orphans whose grace periods may end after this time. No others are visited.
+// A guardian's orphans whose time may end after this one. No others are visited.
 pub fn Orphans.outlasting(self, guardian: ScopeId, time: MonotonicTime) -> List<ScopeId> {
   claim every id in result { @guardian_of(id) == guardian }
   claim every id, orphan in @by_id {
@@ -80,6 +80,17 @@ pub fn Orphans.remove(edit self, id: ScopeId) {
 
   orphan = @by_id.swap_remove(id) else return
   _ = @groups[orphan.group].members.remove((orphan.latest_end, id))
+}
+
+// Forgets a finished scope. Its orphans go to its parent, or are released if it has none.
+pub fn Orphans.pass_up(edit self, finished: ScopeId, parent: ScopeId?) {
+  proved require parent != finished
+
+  @remove(finished)
+  match parent {
+    some(receiver) => @hand_over(finished, receiver)
+    none => _ = @release(finished)
+  }
 }
 
 // Gives one guardian's orphans to another. Only the smaller of their two groups is visited, so an

@@ -267,8 +267,9 @@ fn spread<Reason: Owned + Copy>(
     }
 
     spec before = registry
+    Scope { cleanup_depth, deadline, grace_end, .. } = registry.scopes[id]
     has_changed = match family.parent_of(id) {
-      some(parent) if registry.scopes[id].cleanup_depth > cancelled_depth => {
+      some(parent) if cleanup_depth > cancelled_depth => {
         outer = registry.scopes[parent]
         registry.shorten(id, outer.deadline_limit(registry.scopes[id]), outer.grace_end)
       }
@@ -300,7 +301,15 @@ fn spread<Reason: Owned + Copy>(
     }
 
     if has_changed {
-      pending.append(family.children_that_may_outlast(id, registry.scopes[id].grace_end))
+      changed = registry.scopes[id]
+      pending.append(family.own_children_of(id))
+      if changed.grace_end < grace_end {
+        pending.append(family.orphans.outlasting(id, changed.grace_end))
+      }
+
+      if changed.deadline < deadline {
+        pending.append(family.orphan_deadlines.outlasting(id, changed.deadline))
+      }
     }
   }
 }
@@ -420,7 +429,8 @@ fn Tree.cancel_children(edit self, id: ScopeId) {
 }
 
 // Leaves a finishing scope's children to its parent, as orphans. Those that were orphans already
-// are only visited if their grace periods have been shortened since.
+// are only visited if they've been shortened since, or the first time that they pass out of a
+// cleanup scope. From then on, it's their guardian's grace end that limits their deadlines.
 fn remove_from_family<Reason: Owned + Copy>(
   edit family: Family,
   registry: Registry<Reason>,
@@ -447,7 +457,16 @@ fn remove_from_family<Reason: Owned + Copy>(
   }
 
   scope = registry.scopes.get(id) else return
+  guardian_depth = if scope.cleanup_depth > 0 and family.parent_of(id) is some(guardian) {
+    registry.scopes[guardian].cleanup_depth
+  } else {
+    0
+  }
+
+  is_leaving_cleanup = scope.cleanup_depth > guardian_depth
+  cutoff = if is_leaving_cleanup { MonotonicTime.distant_past() } else { scope.deadline }
   children = family.children_that_may_outlast(id, scope.grace_end)
+    + family.orphan_deadlines.outlasting(id, cutoff)
   for index, child in children {
     invariant identical(family.parents, old family.parents)
     invariant every other, parent in family.parents {
@@ -458,7 +477,12 @@ fn remove_from_family<Reason: Owned + Copy>(
       registry.is_over_by(other, orphan.latest_end)
     }
 
-    family.make_orphan(child, id, registry.scopes[child].grace_end)
+    Scope { cleanup_depth, deadline, grace_end, .. } = registry.scopes[child]
+    if cleanup_depth > guardian_depth {
+      family.make_orphan(child, id, max(deadline, grace_end))
+    } else {
+      family.make_orphan(child, id, grace_end, if cleanup_depth > 0 { deadline } else { none })
+    }
   }
 
   family.remove(id)

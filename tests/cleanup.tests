@@ -176,3 +176,35 @@ test "a cleanup scope that's left no time at all times out at once" {
   expect poll(edit scopes, 4s).filter(event => event.0 == park)
     == [(park, :cancelled(timeout), 4s), (park, :overran, 4s)]
 }
+
+test "a scope that's left behind has its deadline shortened, even if its grace ends sooner" {
+  var (scopes, mission, dock) = docking()
+  abandon(edit scopes, dock)
+  park = scopes.open_cleanup(dock, :inherit, at(3s), grace: 1s)
+  drive = scopes.open_child(park, :inherit, at(3s), grace: 1s)
+  wheel = scopes.open_child(drive, :inherit, at(3s), grace: 1s)
+
+  // Any of the three scopes above it finish, in any order.
+  for _ in 0..3 { _ = scopes.finish(each(dock, park, drive), at(3s)) }
+  expect scopes.status(wheel, at(3s))?.deadline == at(9s)
+  _ = scopes.poll(at(3s))
+
+  scopes.cancel(mission, :battery_low, at(3s))
+  expect poll(edit scopes, 3s).all(event => event.0 != wheel)
+  (_, deadline, grace_end) = status(edit scopes, wheel, 3s)
+  expect (deadline, grace_end) == (5s, 4s)
+}
+
+test "cancelling a cleanup scope moves only the deadlines of the cleanup that's nested in it" {
+  var (scopes, _, dock) = docking()
+  abandon(edit scopes, dock)
+  park = scopes.open_cleanup(dock, :inherit, at(3s), grace: 2s)
+  drive = scopes.open_child(park, :inherit, at(3s), grace: 5s)
+  wheel = scopes.open_child(drive, :inherit, at(3s))
+  scopes.cancel(drive, :obstacle, at(3s))
+  brake = scopes.open_cleanup(drive, :inherit, at(3s))
+  if each(false, true) { _ = scopes.finish(drive, at(3s)) }
+
+  scopes.cancel(park, :battery_low, at(4s))
+  expect [park, wheel, brake].map(id => status(edit scopes, id, 4s).1) == [9s, 9s, 6s]
+}

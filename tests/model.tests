@@ -1,8 +1,9 @@
 // Compares the package with a slow model of SPEC.md and the README. The model counts time in ticks
 // of a microsecond, visits every tick at which a limit ends, and never discards a scope.
 import deadlines {
-  Cancellation, Cause, Change, Event, Limit, Outcome, ScopeId, Scopes, Share, State,
+  Cancellation, Cause, Change, Event, Limit, NotCleaningUp, Outcome, ScopeId, Scopes, Share, State,
 }
+import random
 import ./helpers { Why }
 
 const forever = 1 << 59
@@ -12,7 +13,7 @@ const forever = 1 << 59
 const units: List<Int> = [1, 1m.micros(), (365 * 24h).micros()]
 
 type Span = Int where 0 <= it <= 12  // A number of units.
-type Pick = Int where 0 <= it <= 7   // Counts back from the newest scope, finished or not.
+type Pick = Int where 0 <= it <= 10  // Counts back from the newest scope, finished or not.
 type Quarters = Int where 0 <= it <= 4
 type Timeout = Int where -2 <= it <= 12
 type Want = until(Span) | lasting(Timeout) | quarters(Quarters) | same
@@ -20,6 +21,7 @@ type Want = until(Span) | lasting(Timeout) | quarters(Quarters) | same
 type Action =
   | open(Span?, Span)
   | open_child(Pick, Want, Span)
+  | open_cleanup(Pick, Want, Span)
   | cancel(Pick, Why)
   | finish(Pick)
   | poll
@@ -33,6 +35,7 @@ data Stop { cause: Cause<Why>, origin: Int, tick: Int }
 data Job {
   id: ScopeId,
   parent: Int?,
+  owner: Int? = none,  // A cleanup scope has this, and no parent.
   deadline: Int,
   grace: Int,
   grace_end: Int,
@@ -57,6 +60,12 @@ fn Model.ancestors(self, index: Int) -> List<Int> {
   [parent].list() + @ancestors(parent)
 }
 
+// A job and all that it was opened within, through both parents and owners.
+fn Model.enclosing(self, index: Int) -> List<Int> {
+  outer = (@jobs[index].parent else @jobs[index].owner) else return [index]
+  [index].list() + @enclosing(outer)
+}
+
 fn Model.cancellation(self, stop: Stop) -> Cancellation<Why> {
   Cancellation { cause: stop.cause, origin: @jobs[stop.origin].id, at: time_of(stop.tick) }
 }
@@ -65,13 +74,11 @@ fn Model.is_running(self, index: Int) -> Bool {
   @jobs[index].stop is none and not @jobs[index].is_finished
 }
 
-// Stops the origin if it's running, and everything that's running below it, oldest first.
-fn Model.stop(edit self, stop: Stop) {
+// Stops a job if it's running, and its running descendants, oldest first.
+fn Model.stop(edit self, top: Int, stop: Stop) {
   for index in 0..@jobs.size {
     ancestors = @ancestors(index)
-    if @jobs[index].is_finished or not (index == stop.origin or ancestors.has(stop.origin)) {
-      continue
-    }
+    if @jobs[index].is_finished or not (index == top or ancestors.has(top)) { continue }
 
     var job = @jobs[index]
     for ancestor in ancestors {
@@ -93,6 +100,25 @@ fn Model.stop(edit self, stop: Stop) {
 
     @jobs[index] = job
   }
+
+  @shorten_cleanup()
+}
+
+// Whatever is within a cleanup scope keeps to the grace ends of its owner and the jobs above that.
+fn Model.shorten_cleanup(edit self) {
+  for index in 0..@jobs.size {
+    if @jobs[index].is_finished { continue }
+    owner = @enclosing(index).filter_map(outer => @jobs[outer].owner).first() else continue
+    end = @enclosing(owner).map(outer => @jobs[outer].grace_end).min() else forever
+
+    edit job = @jobs[index]
+    if job.stop is not none and end < job.grace_end {
+      @events.push(Event { scope: job.id, change: :grace_shortened, grace_end: time_of(end) })
+    }
+
+    job.deadline = min(job.deadline, end)
+    job.grace_end = min(job.grace_end, end)
+  }
 }
 
 fn Model.run_until(edit self, clock: Int) {
@@ -108,7 +134,7 @@ fn Model.apply_limits(edit self) {
   @batch_ends.add(@events.size)
   for index in 0..@jobs.size {
     if @is_running(index) and @jobs[index].deadline <= @tick {
-      @stop(Stop { cause: :deadline, origin: index, tick: @jobs[index].deadline })
+      @stop(index, Stop { cause: :deadline, origin: index, tick: @jobs[index].deadline })
     }
 
     edit job = @jobs[index]
@@ -124,27 +150,49 @@ fn Model.apply_limits(edit self) {
   @batch_ends.add(@events.size)
 }
 
-fn Model.open_child(edit self, id: ScopeId, index: Int, want: Want, clock: Int, grace: Int) {
-  parent = @jobs[index]
+fn Model.deadline(self, want: Want, clock: Int, latest: Int) -> Int {
   wanted = match want {
     :until(span) => clock + (span - 2) * @unit
     :lasting(timeout) => @tick + timeout * @unit
-    :quarters(parts) if parts > 0 and parent.deadline == forever => forever
-    :quarters(parts) => @tick + max(parent.deadline - @tick, 0) * parts / 4
+    :quarters(parts) if parts > 0 and latest == forever => forever
+    :quarters(parts) => @tick + max(latest - @tick, 0) * parts / 4
     :same => forever
   }
 
-  deadline = min(wanted, parent.deadline)
+  min(wanted, latest)
+}
+
+fn Model.open_child(edit self, id: ScopeId, index: Int, want: Want, clock: Int, grace: Int) {
+  parent = @jobs[index]
+  deadline = @deadline(want, clock, parent.deadline)
   grace_end = min(deadline + grace, parent.grace_end)
   @jobs.push(Job { id, parent: index, deadline, grace, grace_end })
-  if parent.stop is some(stop) { @stop(stop) }
+  if parent.stop is some(stop) { @stop(index, stop) }
+}
+
+fn Model.open_cleanup(edit self, id: ScopeId, owner: Int, want: Want, clock: Int, grace: Int) {
+  deadline = @deadline(want, clock, @jobs[owner].grace_end)
+  grace_end = min(deadline + grace, @jobs[owner].grace_end)
+  @jobs.push(Job { id, parent: none, owner, deadline, grace, grace_end })
+}
+
+// Why a job can't have a cleanup scope, or none if it can.
+fn Job.refusal(self) -> NotCleaningUp? {
+  if @is_finished { return NotCleaningUp { owner: @id, state: :finished } }
+  if @is_overrun { return NotCleaningUp { owner: @id, state: :overrun } }
+  if @stop is none { NotCleaningUp { owner: @id, state: :running } } else { none }
 }
 
 fn Model.finish(edit self, index: Int) -> Outcome<Why>? {
   job = @jobs[index]
   if job.is_finished { return none }
   @jobs[index].is_finished = true
-  @stop(Stop { cause: :parent_finished, origin: index, tick: @tick })
+  left_behind = Stop { cause: :parent_finished, origin: index, tick: @tick }
+  @stop(index, left_behind)
+  for other in 0..@jobs.size {
+    if @jobs[other].owner == index { @stop(other, left_behind) }
+  }
+
   stop = job.stop else return :in_time
   if job.is_overrun { :overran(@cancellation(stop)) } else { :cleaned_up(@cancellation(stop)) }
 }
@@ -198,11 +246,24 @@ fn act(edit scopes: Scopes<Why>, edit model: Model, action: Action, clock: Int) 
       expect not parent.is_finished
       model.open_child(id, index, want, clock, grace)
     }
+    :open_cleanup(pick, want, grace_span) => {
+      index = model.picked(pick) else return act(edit scopes, edit model, :poll, clock)
+      owner = model.jobs[index]
+      limit = limit_of(want, clock, model.unit)
+      grace = grace_span * model.unit
+      id = scopes.open_cleanup(owner.id, limit, now, grace * 1us) catch refusal {
+        expect owner.refusal() == refusal
+        return
+      }
+
+      expect owner.refusal() is none
+      model.open_cleanup(id, index, want, clock, grace)
+    }
     :cancel(pick, reason) => {
       index = model.picked(pick) else return act(edit scopes, edit model, :poll, clock)
       scopes.cancel(model.jobs[index].id, reason, now)
       if model.is_running(index) {
-        model.stop(Stop { cause: :requested(reason), origin: index, tick: model.tick })
+        model.stop(index, Stop { cause: :requested(reason), origin: index, tick: model.tick })
       }
     }
     :finish(pick) => {
@@ -287,4 +348,37 @@ test "the package agrees with the model on a grown tree" (
   }
 
   compare(start + steps)
+}
+
+// Random steps seldom nest cleanup scopes, leave some behind and then shorten them. So this grows a
+// deep tree whose inner scopes tend to ask for more grace, and takes it apart as little time
+// passes.
+test "the package agrees with the model on nested cleanup" (seed: u64) {
+  var rng = random.new(seed)
+  var steps: List<Step> = [Step { jump: 0, action: :open(12, rng.below(4)) }]
+  for level in 0..10 {
+    pick: Pick = rng.below(2)
+    want: Want = if rng.below(3) == 0 { :quarters(2 + rng.below(2)) } else { :same }
+    grace: Span = if rng.below(4) == 0 { rng.below(2) } else { level + rng.below(4) }
+    if level >= 2 and rng.below(3) == 0 {
+      steps.push(Step { jump: 0, action: :cancel(pick, :client_left) })
+      steps.push(Step { jump: 0, action: :open_cleanup(pick, want, grace) })
+    } else {
+      steps.push(Step { jump: 0, action: :open_child(pick, want, grace) })
+    }
+  }
+
+  // This goes roughly from the newest scope to the oldest.
+  for step in 0..14 {
+    pick: Pick = step / 2 + rng.below(5)
+    action: Action = match rng.below(5) {
+      0 | 1 => :finish(pick)
+      2 | 3 => :cancel(pick, :shutdown)
+      else => :poll
+    }
+
+    steps.push(Step { jump: if rng.below(8) == 0 { 1 } else { 0 }, action })
+  }
+
+  compare(steps)
 }
