@@ -86,6 +86,8 @@ pub fn Orphans.remove(edit self, id: ScopeId) {
 pub fn Orphans.pass_up(edit self, finished: ScopeId, parent: ScopeId?) {
   proved require parent != finished
 
+  if @groups.is_empty() { return }
+
   @remove(finished)
   match parent {
     some(receiver) => @hand_over(finished, receiver)

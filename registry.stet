@@ -271,9 +271,10 @@ fn Registry.update(edit self, id: ScopeId, take scope: Scope<Reason>, take chang
   claim @weight() == (old self).weight() - (old @scopes[id]).weight() + (old scope).weight()
   claim @scopes.has(id) and identical(@scopes[id], old scope) and @keeps_others(old self, id)
 
-  move_timer(edit @timers, id, @scopes[id].due(), scope.due())
+  edit stored = @scopes[id]
+  move_timer(edit @timers, id, stored.due(), scope.due())
   @events.push(Event { scope: id, change, grace_end: scope.grace_end })
-  @scopes[id] = scope
+  stored = scope
 }
 
 fn move_timer(

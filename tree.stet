@@ -463,10 +463,13 @@ fn remove_from_family<Reason: Owned + Copy>(
     0
   }
 
-  is_leaving_cleanup = scope.cleanup_depth > guardian_depth
-  cutoff = if is_leaving_cleanup { MonotonicTime.distant_past() } else { scope.deadline }
-  children = family.children_that_may_outlast(id, scope.grace_end)
-    + family.orphan_deadlines.outlasting(id, cutoff)
+  var children = family.children_that_may_outlast(id, scope.grace_end)
+  if scope.cleanup_depth > 0 {
+    is_leaving_cleanup = scope.cleanup_depth > guardian_depth
+    cutoff = if is_leaving_cleanup { MonotonicTime.distant_past() } else { scope.deadline }
+    children.append(family.orphan_deadlines.outlasting(id, cutoff))
+  }
+
   for index, child in children {
     invariant identical(family.parents, old family.parents)
     invariant every other, parent in family.parents {
