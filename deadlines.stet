@@ -119,21 +119,24 @@ pub type Scopes<Reason: Owned + Copy> { tree: Tree<Reason> }
     }
   }
 
-  // Only `cancel` and `finish` can bring the end of a grace period forward. A timeout never does.
+  // Only `cancel` and `finish` can bring a deadline or a grace end forward. A timeout never does.
   claim every pub method except [cancel, finish] {
-    @tree.registry.keeps_grace_ends_of(old @tree.registry)
+    @tree.registry.keeps_limits_of(old @tree.registry)
   }
 
-  // No call makes a scope late after the fact, by moving the end of its grace period into the past.
+  // No call makes a scope late after the fact, by moving its deadline or its grace end into the
+  // past.
   claim every pub method {
     @tree.registry.spares_time_until(@tree.now, old @tree.registry)
   }
 
-  // Only `finish` removes a scope or changes a parent. A scope's deadline and grace never change.
+  // Only `finish` removes a scope or changes a parent. A scope's grace and depth never change, and
+  // nor does its deadline outside a cleanup scope.
   claim every pub method except [finish] {
     every id, scope in old @tree.registry.scopes {
       @tree.registry.scopes.has(id)
-        and @tree.registry.scopes[id].deadline == scope.deadline
+        and (scope.cleanup_depth > 0 or @tree.registry.scopes[id].deadline == scope.deadline)
+        and @tree.registry.scopes[id].cleanup_depth == scope.cleanup_depth
         and @tree.registry.scopes[id].grace == scope.grace
         and @tree.family.parents.get(id) == (old @tree.family.parents).get(id)
     }
@@ -163,7 +166,7 @@ pub fn Scopes.open(
   claim not (old @tree.registry).scopes.has(result)
     and not (old @tree.registry).has_finished(result)
   claim @tree.registry.is_running(result) and @tree.registry.scopes[result].deadline == deadline
-  claim not @tree.family.parents.has(result)
+  claim not @tree.family.parents.has(result) and @tree.registry.scopes[result].cleanup_depth == 0
   claim @tree.registry.scopes[result].grace == grace
     and @tree.registry.scopes[result].grace_end == deadline + grace
 
@@ -184,6 +187,7 @@ pub fn Scopes.open_child(
   claim fails == not (old @tree.registry).scopes.has(parent)
   claim if succeeds {
     @tree.family.parents.get(result) == parent
+      and @tree.registry.has_same_depth(result, parent)
       and @tree.registry.is_within(result, parent)
       and @tree.registry.is_running(result) == (old @tree).runs_at(parent, now)
   }
@@ -226,6 +230,34 @@ pub fn Scopes.open_cleanup(
   now: MonotonicTime,
   grace: Grace = 0s,
 ) -> ScopeId fails NotCleaningUp {
+  claim @tree.now == max(old @tree.now, now)
+  claim match (old @tree.registry).scopes.get(owner) {
+    none => fails NotCleaningUp { state: :finished, .. }
+    some(_) if (old @tree).runs_at(owner, now) => fails NotCleaningUp { state: :running, .. }
+    some(scope) if scope.grace_end <= @tree.now => fails NotCleaningUp { state: :overrun, .. }
+    some(_) => succeeds
+  }
+
+  claim if fails { @tree.registry.has_scopes_of(old @tree.registry) }
+  claim if succeeds {
+    not (old @tree.registry).scopes.has(result) and not (old @tree.registry).has_finished(result)
+  }
+
+  claim if succeeds { @tree.is_running_cleanup_of(result, owner) }
+  claim if succeeds {
+    limit.gives(
+      @tree.registry.scopes[result].deadline,
+      @tree.registry.scopes[owner].grace_end,
+      @tree.now,
+    )
+  }
+
+  claim if succeeds {
+    cleanup = @tree.registry.scopes[result]
+    cleanup.grace == grace
+      and cleanup.grace_end == min(cleanup.deadline + grace, @tree.registry.scopes[owner].grace_end)
+  }
+
   @tree.advance(now)
   scope = @tree.registry.scopes.get(owner) else fail NotCleaningUp { owner, state: :finished }
   match scope.state {
@@ -241,11 +273,11 @@ pub fn Scopes.cancel(edit self, id: ScopeId, take reason: Reason, now: Monotonic
   claim @tree.now == max(old @tree.now, now)
   claim every other: ScopeId {
     @tree.registry.is_running(other)
-      == ((old @tree).runs_at(other, now) and not @tree.family.is_under(other, id))
+      == ((old @tree).runs_at(other, now) and not (old @tree).descends_from(other, id))
   }
 
   claim every other: ScopeId {
-    if (old @tree).runs_at(other, now) and @tree.family.is_under(other, id) {
+    if (old @tree).runs_at(other, now) and (old @tree).descends_from(other, id) {
       @tree.registry.has_reported(other, Cancellation {
         cause: :requested(old reason),
         origin: id,
@@ -254,7 +286,7 @@ pub fn Scopes.cancel(edit self, id: ScopeId, take reason: Reason, now: Monotonic
     }
   }
 
-  claim @tree.gives_grace_due(old @tree.registry)
+  claim @tree.gives_grace_due(old @tree.registry) and @tree.gives_deadlines_due(old @tree.registry)
 
   // A scope that's cancelled early gets all of its time to clean up, or else all of its parent's.
   claim if (old @tree).runs_at(id, now) {
@@ -294,11 +326,11 @@ pub fn Scopes.finish(edit self, id: ScopeId, now: MonotonicTime) -> Outcome<Reas
 
   claim every other: ScopeId {
     @tree.registry.is_running(other)
-      == ((old @tree).runs_at(other, now) and not (old @tree.family).is_under(other, id))
+      == ((old @tree).runs_at(other, now) and other != id and not (old @tree).is_left_by(other, id))
   }
 
   claim every other: ScopeId {
-    if other != id and (old @tree).runs_at(other, now) and (old @tree.family).is_under(other, id) {
+    if (old @tree).runs_at(other, now) and (old @tree).is_left_by(other, id) {
       @tree.registry.has_reported(other, Cancellation {
         cause: :parent_finished,
         origin: id,
@@ -310,16 +342,18 @@ pub fn Scopes.finish(edit self, id: ScopeId, now: MonotonicTime) -> Outcome<Reas
   claim every other, scope in old @tree.registry.scopes {
     other == id
       or (@tree.registry.scopes.has(other)
-        and @tree.registry.scopes[other].deadline == scope.deadline
+        and (scope.cleanup_depth > 0 or @tree.registry.scopes[other].deadline == scope.deadline)
+        and @tree.registry.scopes[other].cleanup_depth == scope.cleanup_depth
         and @tree.registry.scopes[other].grace == scope.grace
         and @tree.family.parents.get(other) == (old @tree.family).parent_without(other, id))
   }
 
-  claim @tree.gives_grace_due(old @tree.registry)
+  claim @tree.gives_grace_due(old @tree.registry) and @tree.gives_deadlines_due(old @tree.registry)
 
   @tree.advance(now)
   spec before = @tree.registry
   finished = @tree.finish(id)
+  proof tree.timeouts_stay_reported(old @tree, before, @tree.registry)
 
   // The scopes that were left behind hold this cancellation, so it's the one that they reported.
   spec left_behind = Cancellation<Reason> { cause: :parent_finished, origin: id, at: @tree.now }
@@ -331,7 +365,7 @@ pub fn Scopes.finish(edit self, id: ScopeId, now: MonotonicTime) -> Outcome<Reas
   }
 
   prove every other: ScopeId {
-    if other != id and (old @tree).runs_at(other, now) and (old @tree.family).is_under(other, id) {
+    if (old @tree).runs_at(other, now) and (old @tree).is_left_by(other, id) {
       before.is_running(other)
         and @tree.registry.scopes.has(other)
         and not @tree.registry.is_running(other)
@@ -374,7 +408,11 @@ pub fn Scopes.poll(edit self, now: MonotonicTime) -> List<Event<Reason>> {
 
   claim every child, parent in @tree.family.parents {
     if @tree.registry.last_reported_end(parent) is some(limit) {
-      @tree.registry.last_reported_end(child) is some(end) and end <= limit
+      if @tree.is_running_cleanup_of(child, parent) {
+        @tree.registry.scopes[child].grace_end <= limit  // It has had no event yet.
+      } else {
+        @tree.registry.last_reported_end(child) is some(end) and end <= limit
+      }
     }
   }
 

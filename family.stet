@@ -20,6 +20,9 @@ pub type Family {
   claim every id: ScopeId {
     @parents.get(id) == (@own_parents.get(id) else @orphans.guardian_of(id))
   }
+  claim every id, _ in @orphan_deadlines.by_id {
+    @orphan_deadlines.guardian_of(id) == @parents.get(id)
+  }
   claim every child, _ in @own_parents { not @orphans.by_id.has(child) }
   claim every child, parent in @own_parents {
     @own_children.has(parent) and @own_children[parent].has(child)
@@ -72,9 +75,22 @@ pub fn Family.children_that_may_outlast(
   @own_children_of(parent) + @orphans.outlasting(parent, time)
 }
 
+// Those of a scope's orphans that are in the same cleanup scope, and may have a later deadline.
+pub fn Family.orphans_due_after(self, parent: ScopeId, time: MonotonicTime) -> List<ScopeId> {
+  claim every child in result { @parents.get(child) == parent }
+  claim every child, its_parent in @parents {
+    if its_parent == parent and @orphan_deadlines.latest_end_of(child) is some(deadline) {
+      result.has(child) or deadline <= time
+    }
+  }
+
+  @orphan_deadlines.outlasting(parent, time)
+}
+
 pub fn Family.link(edit self, child: ScopeId, parent: ScopeId) {
   proved require not @parents.has(child)
   claim @parents.get(child) == parent and identical(@orphans, old @orphans)
+  claim identical(@orphan_deadlines, old @orphan_deadlines)
   claim every other: ScopeId {
     other == child or @parents.get(other) == (old @parents).get(other)
   }
@@ -96,6 +112,11 @@ pub fn Family.make_orphan(
   claim identical(@parents, old @parents) and @orphans.latest_end_of(child) == latest_end
   claim every other: ScopeId {
     other == child or @orphans.latest_end_of(other) == (old @orphans).latest_end_of(other)
+  }
+
+  claim @orphan_deadlines.latest_end_of(child) == deadline
+  claim every other: ScopeId {
+    other == child or @orphan_deadlines.keeps(other, old @orphan_deadlines)
   }
 
   unlink(edit @own_parents, edit @own_children, child)
@@ -121,6 +142,10 @@ pub fn Family.remove(edit self, id: ScopeId) {
     (old @orphans).latest_end_of(other) == orphan.latest_end
   }
 
+  claim every other, _ in @parents {
+    @orphan_deadlines.latest_end_of(other) == (old @orphan_deadlines).latest_end_of(other)
+  }
+
   parent = @parent_of(id)
   @parents = proof_only(@parents_without(id, @parents.keys()))
   unlink(edit @own_parents, edit @own_children, id)
@@ -134,7 +159,19 @@ fn unlink(
   edit children: Map<ScopeId, Set<ScopeId>>,
   child: ScopeId,
 ) {
-  proved require if parents.get(child) is some(parent) { children.has(parent) }
+  proved require every id, parent in parents { children.has(parent) and children[parent].has(id) }
+  proved require every parent, ids in children {
+    every id in ids { parents.get(id) == parent }
+  }
+
+  claim every id, parent in parents { children.has(parent) and children[parent].has(id) }
+  claim every parent, ids in children {
+    every id in ids { parents.get(id) == parent }
+  }
+
+  claim every id: ScopeId {
+    parents.get(id) == if id == child { none } else { (old parents).get(id) }
+  }
 
   parent = parents.swap_remove(child) else return
   edit siblings = children[parent]
@@ -167,10 +204,21 @@ pub spec fn Family.parent_without(self, id: ScopeId, skipped: ScopeId) -> ScopeI
   if @parents.get(id) == skipped { @parents.get(skipped) } else { @parents.get(id) }
 }
 
-// Whether a scope is `top` or one of its descendants. A parent is always older than its child.
+// Whether a scope is `top`, or is linked to it through others. A parent is always older than its
+// child.
 pub spec fn Family.is_under(self, id: ScopeId, top: ScopeId) -> Bool {
   decreases max(id.number - top.number, 0)
 
   if id.number <= top.number { return id == top }
   @parents.get(id) is some(parent) and parent.number < id.number and @is_under(parent, top)
+}
+
+// The child of `top` that a scope is under, if any.
+pub spec fn Family.branch_of(self, id: ScopeId, top: ScopeId) -> ScopeId? {
+  decreases max(id.number - top.number, 0)
+  claim if result is some(child) { @parents.get(child) == top and @is_under(id, child) }
+
+  parent = try @parents.get(id)
+  if not (top.number <= parent.number < id.number) { return none }
+  if parent == top { id } else { @branch_of(parent, top) }
 }

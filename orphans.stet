@@ -85,6 +85,13 @@ pub fn Orphans.remove(edit self, id: ScopeId) {
 // Forgets a finished scope. Its orphans go to its parent, or are released if it has none.
 pub fn Orphans.pass_up(edit self, finished: ScopeId, parent: ScopeId?) {
   proved require parent != finished
+  claim not @by_id.has(finished)
+  claim every id: ScopeId {
+    guardian = (old self).guardian_of(id)
+    id == finished or @guardian_of(id) == if guardian == finished { parent } else { guardian }
+  }
+
+  claim every id, orphan in @by_id { (old self).latest_end_of(id) == orphan.latest_end }
 
   if @groups.is_empty() { return }
 

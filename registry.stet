@@ -52,6 +52,8 @@ pub type Registry<Reason: Owned + Copy> {
 }
   claim every id, _ in @scopes { id.number < @next_number }
   claim every _, scope in @scopes { scope.grace_end <= scope.full_grace_end() }
+  claim every _, scope in @scopes { 0 <= scope.cleanup_depth < @next_number }
+  claim @next_number > 0
 
   // Nothing is reported about a scope until it's cancelled. That's then its first event, and no
   // later one is a cancellation.
@@ -124,6 +126,7 @@ pub fn Registry.add(
   grace_limit: MonotonicTime,
   cleanup_depth: Int,
 ) -> ScopeId {
+  proved require 0 <= cleanup_depth <= @next_number
   claim every id, _ in old @scopes { id.number < result.number }
   claim @is_running(result) and @scopes[result].deadline == deadline
   claim @scopes[result].grace == grace and @scopes[result].cleanup_depth == cleanup_depth
@@ -163,6 +166,7 @@ pub fn Registry.cancel(
     if before.state is :running { :cleaning_up(cancellation) } else { before.state },
   )
   claim @scopes[id].deadline == before.deadline and @scopes[id].grace == before.grace
+  claim @scopes[id].cleanup_depth == before.cleanup_depth
   claim @scopes[id].grace_end
     == min(min(before.grace_end, grace_limit), @scopes[id].full_grace_end())
   claim if result { @events.size > old @events.size }
@@ -196,6 +200,19 @@ pub fn Registry.shorten(
   grace_limit: MonotonicTime,
 ) -> Bool {
   proved require @scopes.has(id)
+  proved require if deadline_limit < @scopes[id].deadline { grace_limit <= deadline_limit }
+  spec before = old @scopes[id]
+
+  claim @scopes.has(id) and @keeps_others(old self, id)
+  claim result == (deadline_limit < before.deadline or grace_limit < before.grace_end)
+  claim identical(@scopes[id], Scope {
+    ..before,
+    deadline: min(before.deadline, deadline_limit),
+    grace_end: min(before.grace_end, grace_limit),
+  })
+
+  claim if result { @weight() < (old self).weight() } else { identical(self, old self) }
+  claim @follows(old self)
 
   scope = @scopes[id]
   if scope.deadline <= deadline_limit and scope.grace_end <= grace_limit { return false }
@@ -251,6 +268,7 @@ pub fn Registry.take_events(edit self) -> List<Event<Reason>> {
 fn Registry.update(edit self, id: ScopeId, take scope: Scope<Reason>, take change: Change<Reason>) {
   proved require @scopes.has(id) and scope.state is not :running
   proved require scope.grace_end <= scope.full_grace_end()
+  proved require scope.cleanup_depth == @scopes[id].cleanup_depth
   proved require match change {
     :cancelled(cancellation) =>
       @is_running(id) and identical(scope.cancellation(), some(cancellation))
@@ -294,28 +312,39 @@ pub spec fn Registry.keeps_others(self, before: Registry<Reason>, changed: Scope
   }
 }
 
-// Whether no scope has come or gone, no deadline or grace has changed, and no grace end is later.
+// Whether no scope has come or gone, no grace or depth has changed, and no grace end is later. A
+// deadline can only have come forward, in a cleanup scope, and then no grace is left after it.
 pub spec fn Registry.has_scopes_of(self, before: Registry<Reason>) -> Bool {
   (every id: ScopeId { @scopes.has(id) == before.scopes.has(id) }) and every id, scope in @scopes {
-    scope.deadline == before.scopes[id].deadline
+    (scope.deadline == before.scopes[id].deadline
+        or (scope.cleanup_depth > 0
+          and scope.grace_end <= scope.deadline < before.scopes[id].deadline))
+      and scope.cleanup_depth == before.scopes[id].cleanup_depth
       and scope.grace == before.scopes[id].grace
       and scope.grace_end <= before.scopes[id].grace_end
   }
 }
 
-// Whether every scope that there was is still there, and its grace period ends when it did.
-pub spec fn Registry.keeps_grace_ends_of(self, before: Registry<Reason>) -> Bool {
-  every id, scope in before.scopes { @scopes.has(id) and @scopes[id].grace_end == scope.grace_end }
+// Whether every scope that there was is still there, with the deadline and grace end that it had.
+pub spec fn Registry.keeps_limits_of(self, before: Registry<Reason>) -> Bool {
+  every id, scope in before.scopes {
+    @scopes.has(id)
+      and @scopes[id].deadline == scope.deadline
+      and @scopes[id].grace_end == scope.grace_end
+  }
 }
 
-// Whether no grace period has been cut to end before this time.
+// Whether no deadline or grace end has been moved to before this time.
 pub spec fn Registry.spares_time_until(
   self,
   time: MonotonicTime,
   before: Registry<Reason>,
 ) -> Bool {
   every id, scope in @scopes {
-    if before.scopes.get(id) is some(earlier) { scope.grace_end >= min(earlier.grace_end, time) }
+    if before.scopes.get(id) is some(earlier) {
+      scope.grace_end >= min(earlier.grace_end, time)
+        and scope.deadline >= min(earlier.deadline, time)
+    }
   }
 }
 
@@ -341,13 +370,29 @@ pub spec fn Registry.only_cancelled_with(
   }
 }
 
-// Whether one scope keeps to another's limits, and only runs while the other does.
+// Whether one scope keeps to another's limits, and only runs while the other does unless it's
+// deeper in cleanup.
 pub spec fn Registry.is_within(self, inner: ScopeId, outer: ScopeId) -> Bool {
   @scopes.has(inner)
     and @scopes.has(outer)
-    and @scopes[inner].deadline <= @scopes[outer].deadline
+    and @scopes[inner].cleanup_depth >= @scopes[outer].cleanup_depth
+    and @scopes[inner].deadline <= latest_deadline(@scopes[inner], @scopes[outer])
     and @scopes[inner].grace_end <= @scopes[outer].grace_end
-    and (@is_running(outer) or not @is_running(inner))
+    and (@is_running(outer) or not @is_running(inner) or not @has_same_depth(inner, outer))
+}
+
+// A descendant keeps to the deadline of the scope above it, and cleanup keeps to its grace end.
+pub spec fn latest_deadline<Reason: Owned + Copy>(
+  inner: Scope<Reason>,
+  outer: Scope<Reason>,
+) -> MonotonicTime {
+  if inner.cleanup_depth == outer.cleanup_depth { outer.deadline } else { outer.grace_end }
+}
+
+pub spec fn Registry.has_same_depth(self, id: ScopeId, other: ScopeId) -> Bool {
+  @scopes.has(id)
+    and @scopes.has(other)
+    and @scopes[id].cleanup_depth == @scopes[other].cleanup_depth
 }
 
 // Whether a scope has been cancelled, and its grace period ends by this time.
@@ -438,5 +483,7 @@ spec fn Scope.weight(self) -> Int {
     :overrun(_) => 0
   }
 
-  stages_left + (@grace_end - MonotonicTime.distant_past()).micros()
+  stages_left
+    + (@deadline - MonotonicTime.distant_past()).micros()
+    + (@grace_end - MonotonicTime.distant_past()).micros()
 }

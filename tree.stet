@@ -8,7 +8,7 @@ part proofs/tree
 
 import ./deadlines { Cancellation, Event, Grace, ScopeId }
 import ./family { Family }
-import ./registry { Registry, Scope }
+import ./registry { Registry, Scope, latest_deadline }
 
 pub type Tree<Reason: Owned + Copy> {
   pub readonly registry: Registry<Reason>,
@@ -40,6 +40,7 @@ pub type Tree<Reason: Owned + Copy> {
 
   // An orphan has been cancelled, and its grace period ends by the time that the family has for it.
   claim every id, orphan in @family.orphans.by_id { @registry.is_over_by(id, orphan.latest_end) }
+  claim tracks_orphan_deadlines(@family, @registry)
 
   claim every pub method except [take_events] { @registry.follows(old @registry) }
 
@@ -51,7 +52,7 @@ pub fn Tree.new() -> Tree<Reason> {
 // backwards, the tree stays at the latest time that it was given.
 pub fn Tree.advance(edit self, now: MonotonicTime) {
   claim @now == max(old @now, now) and identical(@family, old @family)
-  claim @registry.has_scopes_of(old @registry) and @registry.keeps_grace_ends_of(old @registry)
+  claim @registry.has_scopes_of(old @registry) and @registry.keeps_limits_of(old @registry)
   claim every id: ScopeId { @registry.is_running(id) == (old self).runs_at(id, now) }
   claim every id, scope in old @registry.scopes {
     if scope.state is :running and not @registry.is_running(id) {
@@ -73,7 +74,7 @@ pub fn Tree.advance(edit self, now: MonotonicTime) {
     decreases @registry.weight()
     invariant @now == max(old @now, now) and identical(@family, old @family)
     invariant @registry.has_scopes_of(old @registry) and @registry.follows(old @registry)
-    invariant @registry.keeps_grace_ends_of(old @registry)
+    invariant @registry.keeps_limits_of(old @registry)
     invariant every _, scope in @registry.scopes {
       if scope.state is :overrun(_) { scope.grace_end <= @now }
     }
@@ -118,7 +119,7 @@ fn Tree.time_out(edit self, id: ScopeId) {
   }
 
   claim @now == old @now and identical(@family, old @family)
-  claim @registry.has_scopes_of(old @registry) and @registry.keeps_grace_ends_of(old @registry)
+  claim @registry.has_scopes_of(old @registry) and @registry.keeps_limits_of(old @registry)
   claim @registry.follows(old @registry) and @registry.weight() < (old @registry).weight()
   claim @registry.events.size > old @registry.events.size
   claim every other: ScopeId {
@@ -135,8 +136,8 @@ fn Tree.time_out(edit self, id: ScopeId) {
   proof descendants_are_within(self, id)
   @cancel(id, Cancellation { cause: :deadline, origin: id, at: @registry.scopes[id].deadline })
 
-  // No grace end has moved, since a running scope's was already counted from its deadline.
-  proof grace_lasts_until(self, old @registry, MonotonicTime.distant_future())
+  // No limit has moved, since a running scope's grace end was already counted from its deadline.
+  proof time_lasts_until(self, old @registry, MonotonicTime.distant_future())
 }
 
 pub fn Tree.add_root(edit self, deadline: MonotonicTime, grace: Grace) -> ScopeId {
@@ -177,6 +178,7 @@ pub fn Tree.add_cleanup(
   deadline = min(wanted_deadline, owner.grace_end)
   id = @registry.add(deadline, grace, owner.grace_end, owner.cleanup_depth + 1)
   @family.link(id, owner_id)
+  proof new_child_keeps_the_rules(old self, @registry, @family, id, owner_id)
   id
 }
 
@@ -185,11 +187,12 @@ pub fn Tree.cancel(edit self, top: ScopeId, cancellation: Cancellation<Reason>) 
   claim @now == old @now and identical(@family, old @family)
   claim @registry.has_scopes_of(old @registry)
   claim every id: ScopeId {
-    @registry.is_running(id) == ((old @registry).is_running(id) and not @family.is_under(id, top))
+    @registry.is_running(id)
+      == ((old @registry).is_running(id) and not (old self).descends_from(id, top))
   }
 
   claim @registry.only_cancelled_with(cancellation, old @registry)
-  claim @gives_grace_due(old @registry)
+  claim @gives_grace_due(old @registry) and @gives_deadlines_due(old @registry)
   claim @registry.spares_time_until(cancellation.at, old @registry)
   claim every id: ScopeId {
     @family.is_under(id, top) or identical(@registry.scopes.get(id), (old @registry).scopes.get(id))
@@ -208,8 +211,9 @@ pub fn Tree.cancel(edit self, top: ScopeId, cancellation: Cancellation<Reason>) 
 
   spread(edit @registry, @family, top, cancellation)
   prove @gives_grace_due(old @registry)
+  prove @gives_deadlines_due(old @registry)
   proof descendants_are_within(self, top)
-  proof grace_lasts_until(self, old @registry, cancellation.at)
+  proof time_lasts_until(self, old @registry, cancellation.at)
 }
 
 // Carries a cancellation down from a running scope. A list takes the place of recursion, so that a
@@ -230,12 +234,19 @@ fn spread<Reason: Owned + Copy>(
     registry.is_over_by(id, orphan.latest_end)
   }
 
+  proved require tracks_orphan_deadlines(family, registry)
+  proved require every id, scope in registry.scopes {
+    if family.is_under(id, top) { scope.cleanup_depth >= registry.scopes[top].cleanup_depth }
+  }
+
   claim not registry.is_running(top) and registry.weight() < (old registry).weight()
   claim registry.events.size > old registry.events.size
   claim registry.has_scopes_of(old registry) and registry.follows(old registry)
   claim registry.only_cancelled_with(cancellation, old registry)
   claim registry.reports_ends_since(old registry)
   claim cuts_no_grace_needlessly(registry, family, old registry)
+  claim moves_no_deadline_needlessly(registry, family, old registry)
+  claim only_shortens_below((old registry).scopes[top].cleanup_depth, registry, old registry)
   claim every child, parent in family.parents { registry.is_within(child, parent) }
   claim every id: ScopeId {
     family.is_under(id, top) or identical(registry.scopes.get(id), (old registry).scopes.get(id))
@@ -252,6 +263,8 @@ fn spread<Reason: Owned + Copy>(
     invariant registry.only_cancelled_with(cancellation, old registry)
     invariant registry.reports_ends_since(old registry)
     invariant cuts_no_grace_needlessly(registry, family, old registry)
+    invariant moves_no_deadline_needlessly(registry, family, old registry)
+    invariant only_shortens_below(cancelled_depth, registry, old registry)
     invariant every waiting in pending {
       registry.scopes.has(waiting) and family.is_under(waiting, top)
     }
@@ -268,14 +281,17 @@ fn spread<Reason: Owned + Copy>(
 
     spec before = registry
     Scope { cleanup_depth, deadline, grace_end, .. } = registry.scopes[id]
-    has_changed = match family.parent_of(id) {
-      some(parent) if cleanup_depth > cancelled_depth => {
-        outer = registry.scopes[parent]
-        registry.shorten(id, outer.deadline_limit(registry.scopes[id]), outer.grace_end)
-      }
-      some(parent) => registry.cancel(id, cancellation, registry.scopes[parent].grace_end)
-      none => registry.cancel(id, cancellation, MonotonicTime.distant_future())
+    prove if family.parents.get(id) is some(parent) {
+      (old registry).is_within(id, parent)
+        and (family.is_under(parent, top)
+          or identical(registry.scopes[parent], (old registry).scopes[parent]))
+        and (id == top or family.is_under(parent, top))
     }
+
+    has_changed =
+      fit_to_parent(edit registry, family, id, cleanup_depth > cancelled_depth, cancellation)
+    proof reports_add_up(old registry, before, registry, cancellation)
+    proof cuts_add_up(old registry, before, registry, family)
 
     // Only the links to this scope's own children can have been broken.
     prove every child, parent in family.parents {
@@ -284,37 +300,122 @@ fn spread<Reason: Owned + Copy>(
       }
     }
 
-    // An earlier event still stands. Saying so makes the proof much quicker.
-    prove every other, scope in registry.scopes {
-      if scope.state is not :running and not before.is_running(other) {
-        before.first_reported_end(other) is some(end) and registry.first_reported_end(other) == end
-      }
-    }
-
-    // An orphan that isn't visited is within this scope's new grace period already.
-    prove every child, parent in family.parents {
-      if parent == id and family.orphans.latest_end_of(child) is some(end) {
-        (old registry).is_within(child, id)
-          and registry.is_over_by(child, end)
-          and (end > registry.scopes[id].grace_end or registry.is_within(child, id))
-      }
-    }
-
     if has_changed {
-      changed = registry.scopes[id]
-      pending.append(family.own_children_of(id))
-      if changed.grace_end < grace_end {
-        pending.append(family.orphans.outlasting(id, changed.grace_end))
-      }
-
-      if changed.deadline < deadline {
-        pending.append(family.orphan_deadlines.outlasting(id, changed.deadline))
-      }
+      pending.append(affected_children(registry, family, id, deadline, grace_end))
     }
   }
 }
 
-// Removes a scope, and cancels whatever is still running inside it.
+// Has one scope keep to its parent's limits, and cancels it unless it's spared. Returns whether
+// anything changed.
+fn fit_to_parent<Reason: Owned + Copy>(
+  edit registry: Registry<Reason>,
+  family: Family,
+  id: ScopeId,
+  is_spared: Bool,
+  cancellation: Cancellation<Reason>,
+) -> Bool {
+  proved require registry.scopes.has(id)
+  proved require if family.parents.get(id) is some(parent) {
+    parent != id
+      and registry.scopes.has(parent)
+      and registry.scopes[id].cleanup_depth >= registry.scopes[parent].cleanup_depth
+  }
+
+  proved require if is_spared {
+    family.parents.has(id) and registry.scopes[id].cleanup_depth > 0
+  }
+
+  proved require if family.parents.get(id) is some(parent) {
+    latest = latest_deadline(registry.scopes[id], registry.scopes[parent])
+    registry.scopes[id].deadline <= latest
+      or (is_spared and registry.scopes[parent].grace_end <= latest)
+  }
+
+  claim registry.keeps_others(old registry, id)
+  claim registry.has_scopes_of(old registry) and registry.follows(old registry)
+  claim registry.is_running(id) == (is_spared and (old registry).is_running(id))
+  claim is_spared or registry.scopes[id].deadline == (old registry).scopes[id].deadline
+  claim if family.parents.get(id) is some(parent) {
+    registry.scopes[id].grace_end <= registry.scopes[parent].grace_end
+      and registry.scopes[id].deadline
+        <= latest_deadline(registry.scopes[id], registry.scopes[parent])
+  }
+
+  claim registry.only_cancelled_with(cancellation, old registry)
+  claim registry.reports_ends_since(old registry)
+  claim cuts_no_grace_needlessly(registry, family, old registry)
+  claim moves_no_deadline_needlessly(registry, family, old registry)
+  claim if result and not is_spared { registry.events.size > old registry.events.size }
+  claim if result {
+    registry.weight() < (old registry).weight()
+  } else {
+    identical(registry, old registry)
+  }
+
+  parent = family.parent_of(id)
+    else return registry.cancel(id, cancellation, MonotonicTime.distant_future())
+
+  grace_limit = registry.scopes[parent].grace_end
+  if not is_spared { return registry.cancel(id, cancellation, grace_limit) }
+  registry.shorten(id, registry.scopes[parent].deadline_limit(registry.scopes[id]), grace_limit)
+}
+
+// The children that may no longer fit in a scope, which has just changed from these limits.
+fn affected_children<Reason: Owned + Copy>(
+  registry: Registry<Reason>,
+  family: Family,
+  id: ScopeId,
+  old_deadline: MonotonicTime,
+  old_grace_end: MonotonicTime,
+) -> List<ScopeId> {
+  proved require registry.scopes.has(id) and tracks_orphan_deadlines(family, registry)
+  proved require every child, orphan in family.orphans.by_id {
+    registry.is_over_by(child, orphan.latest_end)
+  }
+
+  proved require registry.scopes[id].cleanup_depth > 0
+    or registry.scopes[id].deadline == old_deadline
+
+  spec before = Scope { ..registry.scopes[id], deadline: old_deadline, grace_end: old_grace_end }
+  claim every child in result { family.parents.get(child) == id }
+  claim every child, parent in family.parents {
+    if parent == id and not result.has(child) and registry.scopes.get(child) is some(inner) {
+      registry.is_within(child, id)
+        or inner.cleanup_depth < before.cleanup_depth
+        or inner.deadline > latest_deadline(inner, before)
+        or inner.grace_end > before.grace_end
+    }
+  }
+
+  scope = registry.scopes[id]
+  prove every child, parent in family.parents {
+    if parent == id {
+      tracks_deadline(family, child, registry.scopes[child], scope.cleanup_depth)
+    }
+  }
+
+  var children = family.own_children_of(id)
+  if scope.grace_end < old_grace_end {
+    children.append(family.orphans.outlasting(id, scope.grace_end))
+  }
+
+  if scope.deadline < old_deadline {
+    children.append(family.orphans_due_after(id, scope.deadline))
+  }
+
+  prove every child, parent in family.parents {
+    if parent == id and not children.has(child) {
+      family.orphans.latest_end_of(child) is some(end)
+        and registry.is_over_by(child, end)
+        and (scope.grace_end >= old_grace_end or end <= scope.grace_end)
+    }
+  }
+
+  children
+}
+
+// Removes a scope, and cancels its running children and their descendants.
 pub fn Tree.finish(edit self, id: ScopeId) -> Scope<Reason>? {
   claim @now == old @now and not @registry.scopes.has(id)
   claim (result is not none) == (old @registry).scopes.has(id)
@@ -332,12 +433,13 @@ pub fn Tree.finish(edit self, id: ScopeId) -> Scope<Reason>? {
   claim every other, scope in old @registry.scopes {
     other == id
       or (@registry.scopes.has(other)
-        and @registry.scopes[other].deadline == scope.deadline
+        and (scope.cleanup_depth > 0 or @registry.scopes[other].deadline == scope.deadline)
+        and @registry.scopes[other].cleanup_depth == scope.cleanup_depth
         and @registry.scopes[other].grace == scope.grace
         and @family.parents.get(other) == (old @family).parent_without(other, id))
   }
 
-  claim @gives_grace_due(old @registry)
+  claim @gives_grace_due(old @registry) and @gives_deadlines_due(old @registry)
   claim @registry.spares_time_until(@now, old @registry)
   claim @registry.only_cancelled_with(
     Cancellation { cause: :parent_finished, origin: id, at: @now },
@@ -347,13 +449,16 @@ pub fn Tree.finish(edit self, id: ScopeId) -> Scope<Reason>? {
   claim if (old @registry).is_running(id) { @registry.reports(id).size == 0 }
   claim every other: ScopeId {
     @registry.is_running(other)
-      == ((old @registry).is_running(other) and not (old @family).is_under(other, id))
+      == ((old @registry).is_running(other)
+        and other != id
+        and not (old self).is_left_by(other, id))
   }
 
   @cancel_children(id)
   prove every child, parent in @family.parents {
     if parent == id {
       not @registry.is_running(child)
+        and @registry.scopes[child].deadline == (old @registry).scopes[child].deadline
         and @registry.scopes[child].grace_end
           == min((old @registry).scopes[child].grace_end, @registry.scopes[child].full_grace_end())
     }
@@ -372,7 +477,7 @@ pub fn Tree.finish(edit self, id: ScopeId) -> Scope<Reason>? {
   @registry.remove(id)
 }
 
-// Cancels whatever is still running inside a scope that's about to finish. Its orphans needn't be
+// Cancels the running children of a scope that's about to finish. Its orphans needn't be
 // visited, since they've been cancelled already.
 fn Tree.cancel_children(edit self, id: ScopeId) {
   claim @now == old @now and identical(@family, old @family)
@@ -380,10 +485,10 @@ fn Tree.cancel_children(edit self, id: ScopeId) {
   claim identical(@registry.scopes.get(id), (old @registry).scopes.get(id))
   claim every other: ScopeId {
     @registry.is_running(other)
-      == ((old @registry).is_running(other) and (other == id or not @family.is_under(other, id)))
+      == ((old @registry).is_running(other) and not (old self).is_left_by(other, id))
   }
 
-  claim @gives_grace_due(old @registry)
+  claim @gives_grace_due(old @registry) and @gives_deadlines_due(old @registry)
   claim @registry.spares_time_until(@now, old @registry)
   claim @registry.only_cancelled_with(
     Cancellation { cause: :parent_finished, origin: id, at: @now },
@@ -402,27 +507,28 @@ fn Tree.cancel_children(edit self, id: ScopeId) {
     // No grace period is cut to end in the past.
     invariant @registry.spares_time_until(@now, old @registry)
 
-    // Only descendants stop.
+    // Only the children and their descendants stop.
     invariant every other: ScopeId {
-      (other != id and @family.is_under(other, id))
+      (old self).is_left_by(other, id)
         or @registry.is_running(other) == (old @registry).is_running(other)
     }
 
     // The finishing scope itself is left alone.
     invariant identical(@registry.scopes.get(id), (old @registry).scopes.get(id))
     invariant @gives_grace_due(old @registry)
+    invariant @gives_deadlines_due(old @registry)
 
     prove every other: ScopeId {
-      if @family.is_under(other, child) { other != id and @family.is_under(other, id) }
+      if @family.is_under(other, child) { other != id and @family.branch_of(other, id) == child }
     } by {
-      is_under_parent(@family, other, child, id)
+      is_in_branch(@family, other, child, id)
     }
 
     @cancel(child, cancellation)
   }
 
   prove every other: ScopeId {
-    if other != id and @family.is_under(other, id) { not @registry.is_running(other) }
+    if @is_left_by(other, id) { not @registry.is_running(other) }
   } by {
     stops_with_children(self, other, id)
   }
@@ -438,8 +544,7 @@ fn remove_from_family<Reason: Owned + Copy>(
 ) {
   proved require every child, parent in family.parents {
     parent.number < child.number
-      and registry.scopes.has(child)
-      and registry.scopes.has(parent)
+      and registry.is_within(child, parent)
       and (parent != id or not registry.is_running(child))
   }
 
@@ -447,6 +552,9 @@ fn remove_from_family<Reason: Owned + Copy>(
     registry.is_over_by(child, orphan.latest_end)
   }
 
+  proved require tracks_orphan_deadlines(family, registry)
+
+  claim tracks_orphan_deadlines(family, registry)
   claim not family.parents.has(id) and not family.orphans.by_id.has(id)
   claim every other: ScopeId {
     other == id or family.parents.get(other) == (old family).parent_without(other, id)
@@ -467,13 +575,28 @@ fn remove_from_family<Reason: Owned + Copy>(
   if scope.cleanup_depth > 0 {
     is_leaving_cleanup = scope.cleanup_depth > guardian_depth
     cutoff = if is_leaving_cleanup { MonotonicTime.distant_past() } else { scope.deadline }
-    children.append(family.orphan_deadlines.outlasting(id, cutoff))
+    children.append(family.orphans_due_after(id, cutoff))
   }
 
+  prove every child in children { family.parents.get(child) == id }
   for index, child in children {
     invariant identical(family.parents, old family.parents)
     invariant every other, parent in family.parents {
       parent != id or family.orphans.by_id.has(other) or children[index..].has(other)
+    }
+
+    invariant every other, parent in family.parents {
+      if parent == id {
+        children[index..].has(other)
+          or tracks_deadline(family, other, registry.scopes[other], guardian_depth)
+      } else {
+        tracks_deadline(
+          family,
+          other,
+          registry.scopes[other],
+          registry.scopes[parent].cleanup_depth,
+        )
+      }
     }
 
     invariant every other, orphan in family.orphans.by_id {
@@ -488,7 +611,9 @@ fn remove_from_family<Reason: Owned + Copy>(
     }
   }
 
+  spec before = family
   family.remove(id)
+  proof orphans_stay_tracked(before, family, registry, id, guardian_depth)
 }
 
 pub fn Tree.take_events(edit self) -> List<Event<Reason>> {
@@ -529,6 +654,98 @@ spec fn cuts_no_grace_needlessly<Reason: Owned + Copy>(
   }
 }
 
+// Whether each deadline is what it was before, unless the scope above it now calls for an earlier
+// one, in which case it's just that.
+pub spec fn Tree.gives_deadlines_due(self, before: Registry<Reason>) -> Bool {
+  (every id, scope in @registry.scopes {
+    before.scopes.has(id)
+      and (@family.parents.has(id) or scope.deadline == before.scopes[id].deadline)
+  })
+    and every child, parent in @family.parents {
+      @registry.scopes[child].deadline == min(
+        before.scopes[child].deadline,
+        latest_deadline(@registry.scopes[child], @registry.scopes[parent]),
+      )
+    }
+}
+
+// The half of that which holds partway through a cancellation: no deadline is too early.
+spec fn moves_no_deadline_needlessly<Reason: Owned + Copy>(
+  registry: Registry<Reason>,
+  family: Family,
+  before: Registry<Reason>,
+) -> Bool {
+  every id, scope in registry.scopes {
+    before.scopes.has(id)
+      and (scope.deadline == before.scopes[id].deadline
+        or (family.parents.has(id)
+          and registry.scopes.has(family.parents[id])
+          and scope.deadline >= latest_deadline(scope, registry.scopes[family.parents[id]])))
+  }
+}
+
+// Whether the scopes that are deeper in cleanup than this kept their states, and the others kept
+// their deadlines.
+spec fn only_shortens_below<Reason: Owned + Copy>(
+  depth: Int,
+  registry: Registry<Reason>,
+  before: Registry<Reason>,
+) -> Bool {
+  every id, scope in registry.scopes {
+    before.scopes.has(id)
+      and if scope.cleanup_depth > depth {
+        registry.is_running(id) == before.is_running(id)
+      } else {
+        scope.deadline == before.scopes[id].deadline
+      }
+  }
+}
+
+// Whether the family can find every orphan whose deadline has to move when its guardian changes.
+spec fn tracks_orphan_deadlines<Reason: Owned + Copy>(
+  family: Family,
+  registry: Registry<Reason>,
+) -> Bool {
+  every child, parent in family.parents {
+    registry.scopes.has(child)
+      and registry.scopes.has(parent)
+      and tracks_deadline(
+        family,
+        child,
+        registry.scopes[child],
+        registry.scopes[parent].cleanup_depth,
+      )
+  }
+}
+
+spec fn tracks_deadline<Reason: Owned + Copy>(
+  family: Family,
+  id: ScopeId,
+  scope: Scope<Reason>,
+  guardian_depth: Int,
+) -> Bool {
+  end = family.orphans.latest_end_of(id) else return true
+  if scope.cleanup_depth > guardian_depth { return scope.deadline <= end }
+  scope.cleanup_depth == 0
+    or (family.orphan_deadlines.latest_end_of(id) is some(latest) and scope.deadline <= latest)
+}
+
+// Whether a scope is `top` or one of its descendants, which leaves out any cleanup that they own.
+pub spec fn Tree.descends_from(self, id: ScopeId, top: ScopeId) -> Bool {
+  @family.is_under(id, top) and @registry.has_same_depth(id, top)
+}
+
+pub spec fn Tree.is_running_cleanup_of(self, id: ScopeId, owner: ScopeId) -> Bool {
+  @registry.is_running(id)
+    and @family.parents.get(id) == owner
+    and not @registry.has_same_depth(id, owner)
+}
+
+// Whether a scope is a child or a cleanup scope of `finished`, or a descendant of one of those.
+pub spec fn Tree.is_left_by(self, id: ScopeId, finished: ScopeId) -> Bool {
+  @family.branch_of(id, finished) is some(child) and @registry.has_same_depth(id, child)
+}
+
 // Whether a scope's first event, in a later registry, is its timeout. The origin is the outermost
 // of the scope and its ancestors to have that deadline.
 pub spec fn Tree.is_timeout_reported(self, id: ScopeId, later: Registry<Reason>) -> Bool {
@@ -537,14 +754,15 @@ pub spec fn Tree.is_timeout_reported(self, id: ScopeId, later: Registry<Reason>)
     and later.reports(id)[0].change is :cancelled(why)
     and why.cause is :deadline
     and why.at == scope.deadline
-    and @family.is_under(id, why.origin)
+    and @descends_from(id, why.origin)
     and @has_own_deadline(why.origin, scope.deadline)
 }
 
-// Whether a scope has this deadline, and doesn't share it with a parent.
+// Whether a scope has this deadline, and doesn't share it with a parent. An owner doesn't count.
 pub spec fn Tree.has_own_deadline(self, id: ScopeId, deadline: MonotonicTime) -> Bool {
   @registry.scopes.get(id)?.deadline == deadline
     and not (@family.parents.get(id) is some(parent)
+      and @registry.has_same_depth(id, parent)
       and @registry.scopes.get(parent)?.deadline == deadline)
 }
 

@@ -32,6 +32,7 @@ proof fn new_child_keeps_the_rules<Reason: Owned + Copy>(
 ) {
   require not before.registry.scopes.has(id) and registry.keeps_others(before.registry, id)
   require family.parents.get(id) == parent_id and identical(family.orphans, before.family.orphans)
+  require identical(family.orphan_deadlines, before.family.orphan_deadlines)
   require every other: ScopeId {
     other == id or family.parents.get(other) == before.family.parents.get(other)
   }
@@ -68,6 +69,8 @@ proof fn new_child_keeps_the_rules<Reason: Owned + Copy>(
     registry.is_over_by(other, orphan.latest_end)
   }
 
+  claim tracks_orphan_deadlines(family, registry)
+
   // The other links don't involve the new scope. Saying so makes the proof much quicker.
   prove every child, parent in family.parents {
     child == id
@@ -78,69 +81,170 @@ proof fn new_child_keeps_the_rules<Reason: Owned + Copy>(
   }
 }
 
-// Whatever is under a child is also under its parent.
-proof fn is_under_parent(family: Family, id: ScopeId, child: ScopeId, parent: ScopeId) {
+// Whatever is under a child is in that child's branch of its parent.
+proof fn is_in_branch(family: Family, id: ScopeId, child: ScopeId, parent: ScopeId) {
   require family.parents.get(child) == parent and parent.number < child.number
   decreases max(id.number - child.number, 0)
-  claim if family.is_under(id, child) { id != parent and family.is_under(id, parent) }
+  claim if family.is_under(id, child) { id != parent and family.branch_of(id, parent) == child }
 
   if id.number > child.number
       and family.parents.get(id) is some(above)
       and above.number < id.number {
-    is_under_parent(family, above, child, parent)
+    is_in_branch(family, above, child, parent)
   }
 }
 
-// If none of a scope's children is running, then none of its descendants is.
+// If none of a scope's children is running, then none of their descendants is.
 proof fn stops_with_children<Reason: Owned + Copy>(tree: Tree<Reason>, id: ScopeId, top: ScopeId) {
   require every child, parent in tree.family.parents {
     parent != top or not tree.registry.is_running(child)
   }
 
-  decreases max(id.number - top.number, 0)
-  claim if id != top and tree.family.is_under(id, top) { not tree.registry.is_running(id) }
+  claim if tree.is_left_by(id, top) { not tree.registry.is_running(id) }
 
-  if id.number > top.number and tree.family.parents.get(id) is some(parent) {
-    stops_with_children(tree, parent, top)
-  }
+  if tree.family.branch_of(id, top) is some(child) { is_within_ancestor(tree, id, child) }
 }
 
-// If no scope's own cancellation cuts its grace period to before some time, then no ancestor's
-// does.
-proof fn grace_lasts_until<Reason: Owned + Copy>(
+// If no scope's own cancellation cuts its grace period to before some time, then nothing above it
+// does, and no deadline moves to before then either.
+proof fn time_lasts_until<Reason: Owned + Copy>(
   tree: Tree<Reason>,
   before: Registry<Reason>,
   time: MonotonicTime,
 ) {
-  require tree.gives_grace_due(before)
+  require tree.gives_grace_due(before) and tree.gives_deadlines_due(before)
+  require tree.registry.has_scopes_of(before)
   require every child, parent in tree.family.parents { before.is_within(child, parent) }
   require every id, scope in tree.registry.scopes {
-    scope.full_grace_end() >= min(before.scopes[id].grace_end, time)
+    if scope.deadline >= min(before.scopes[id].deadline, time) {
+      scope.full_grace_end() >= min(before.scopes[id].grace_end, time)
+    }
   }
 
   claim every id, scope in tree.registry.scopes {
     scope.grace_end >= min(before.scopes[id].grace_end, time)
+      and scope.deadline >= min(before.scopes[id].deadline, time)
   } by {
-    one_grace_lasts_until(tree, before, time, id)
+    one_scope_lasts_until(tree, before, time, id)
   }
 }
 
-proof fn one_grace_lasts_until<Reason: Owned + Copy>(
+proof fn one_scope_lasts_until<Reason: Owned + Copy>(
   tree: Tree<Reason>,
   before: Registry<Reason>,
   time: MonotonicTime,
   id: ScopeId,
 ) {
-  require tree.registry.scopes.has(id) and tree.gives_grace_due(before)
+  require tree.gives_grace_due(before) and tree.gives_deadlines_due(before)
+  require tree.registry.scopes.has(id) and tree.registry.has_scopes_of(before)
   require every child, parent in tree.family.parents { before.is_within(child, parent) }
   require every other, scope in tree.registry.scopes {
-    scope.full_grace_end() >= min(before.scopes[other].grace_end, time)
+    if scope.deadline >= min(before.scopes[other].deadline, time) {
+      scope.full_grace_end() >= min(before.scopes[other].grace_end, time)
+    }
   }
 
   decreases id.number - Int.min_value()
+  claim tree.registry.scopes[id].deadline >= min(before.scopes[id].deadline, time)
   claim tree.registry.scopes[id].grace_end >= min(before.scopes[id].grace_end, time)
 
   if tree.family.parents.get(id) is some(parent) {
-    one_grace_lasts_until(tree, before, time, parent)
+    one_scope_lasts_until(tree, before, time, parent)
+  }
+}
+
+// What a cancellation claims of its reports holds for two steps together, if it holds for each.
+proof fn reports_add_up<Reason: Owned + Copy>(
+  first: Registry<Reason>,
+  second: Registry<Reason>,
+  third: Registry<Reason>,
+  cancellation: Cancellation<Reason>,
+) {
+  require second.has_scopes_of(first) and third.has_scopes_of(second)
+  require second.follows(first) and third.follows(second)
+  require second.only_cancelled_with(cancellation, first)
+  require third.only_cancelled_with(cancellation, second)
+  require second.reports_ends_since(first) and third.reports_ends_since(second)
+  claim third.has_scopes_of(first) and third.follows(first)
+  claim third.only_cancelled_with(cancellation, first)
+  claim third.reports_ends_since(first)
+
+  // An earlier event still stands. Saying so makes the proof much quicker.
+  prove every id, _ in third.scopes {
+    if not second.is_running(id) {
+      second.first_reported_end(id) is some(end) and third.first_reported_end(id) == end
+    }
+  }
+}
+
+// If neither of two steps takes time away needlessly, then nor do both together.
+proof fn cuts_add_up<Reason: Owned + Copy>(
+  first: Registry<Reason>,
+  second: Registry<Reason>,
+  third: Registry<Reason>,
+  family: Family,
+) {
+  require second.has_scopes_of(first) and third.has_scopes_of(second)
+  require every id, scope in third.scopes {
+    second.is_running(id) or identical(scope.state, second.scopes[id].state)
+  }
+
+  require cuts_no_grace_needlessly(second, family, first)
+  require cuts_no_grace_needlessly(third, family, second)
+  require moves_no_deadline_needlessly(second, family, first)
+  require moves_no_deadline_needlessly(third, family, second)
+  claim cuts_no_grace_needlessly(third, family, first)
+  claim moves_no_deadline_needlessly(third, family, first)
+
+  prove every id, scope in third.scopes {
+    scope.full_grace_end() <= second.scopes[id].full_grace_end()
+  }
+}
+
+// Orphans that were tracked for their next guardian are tracked once they've passed to it.
+proof fn orphans_stay_tracked<Reason: Owned + Copy>(
+  before: Family,
+  family: Family,
+  registry: Registry<Reason>,
+  id: ScopeId,
+  guardian_depth: Int,
+) {
+  require every child, parent in before.parents {
+    registry.scopes.has(child)
+      and registry.scopes.has(parent)
+      and tracks_deadline(
+        before,
+        child,
+        registry.scopes[child],
+        if parent == id { guardian_depth } else { registry.scopes[parent].cleanup_depth },
+      )
+  }
+
+  require if before.parents.get(id) is some(guardian) {
+    registry.scopes.get(guardian)?.cleanup_depth == guardian_depth
+  }
+
+  require every child, parent in family.parents {
+    before.parent_without(child, id) == parent
+      and family.orphan_deadlines.latest_end_of(child)
+        == before.orphan_deadlines.latest_end_of(child)
+  }
+
+  require every child, orphan in family.orphans.by_id {
+    before.orphans.latest_end_of(child) == orphan.latest_end
+  }
+
+  claim tracks_orphan_deadlines(family, registry)
+}
+
+// A timeout is a scope's first report, so nothing that happens later changes it.
+pub proof fn timeouts_stay_reported<Reason: Owned + Copy>(
+  tree: Tree<Reason>,
+  before: Registry<Reason>,
+  after: Registry<Reason>,
+) {
+  require after.keeps_reports_of(before)
+  claim every id, _ in tree.registry.scopes {
+    if tree.is_timeout_reported(id, before) { tree.is_timeout_reported(id, after) }
   }
 }
