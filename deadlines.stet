@@ -296,6 +296,16 @@ pub fn Scopes.cancel(edit self, id: ScopeId, take reason: Reason, now: Monotonic
       or (@tree.family.parents.get(id) is some(parent) and end == before[parent].grace_end)
   }
 
+  // Cleanup is never interrupted by the cancellation of another scope.
+  claim every cleanup, owner in old @tree.family.parents {
+    if (old @tree).is_running_cleanup_of(cleanup, owner) and cleanup != id {
+      @tree.registry.is_running(cleanup)
+        == ((old @tree.registry).scopes[cleanup].deadline > @tree.now)
+    }
+  } by {
+    tree.descendants_are_within(old @tree, id)
+  }
+
   // Cancelling again changes nothing, apart from the passing of time.
   claim if not (old @tree).runs_at(id, now) { identical(@tree, advanced(old @tree, now)) }
 
@@ -349,6 +359,16 @@ pub fn Scopes.finish(edit self, id: ScopeId, now: MonotonicTime) -> Outcome<Reas
   }
 
   claim @tree.gives_grace_due(old @tree.registry) and @tree.gives_deadlines_due(old @tree.registry)
+
+  // Of the other scopes, only its owner can interrupt cleanup by finishing.
+  claim every cleanup, owner in old @tree.family.parents {
+    if (old @tree).is_running_cleanup_of(cleanup, owner) and cleanup != id and owner != id {
+      @tree.registry.is_running(cleanup)
+        == ((old @tree.registry).scopes[cleanup].deadline > @tree.now)
+    }
+  } by {
+    tree.descendants_are_within(old @tree, (old @tree.family).branch_of(owner, id) else id)
+  }
 
   @tree.advance(now)
   spec before = @tree.registry
@@ -454,6 +474,17 @@ pub fn Scopes.status(edit self, id: ScopeId, now: MonotonicTime) -> Status<Reaso
 
   claim if result is some(status) and status.state is not :running {
     (status.state is :overrun(_)) == (status.grace_end <= @tree.now)
+  }
+
+  // Nothing in a cleanup scope, at any depth, is told that it has time that the owner doesn't.
+  claim every cleanup, owner in @tree.family.parents {
+    if result is some(status)
+        and @tree.family.is_under(id, cleanup)
+        and not @tree.registry.has_same_depth(cleanup, owner) {
+      max(status.deadline, status.grace_end) <= @tree.registry.scopes[owner].grace_end
+    }
+  } by {
+    tree.descendants_are_within(@tree, cleanup)
   }
 
   @tree.advance(now)
