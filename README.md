@@ -40,15 +40,16 @@ stop scope 1 within 100ms
 stop scope 2 within 50ms
 ```
 examples/request.stet divides a request's time among backend calls, and examples/robot.stet abandons
-a manoeuvre with time to park. Run one with `stet run examples/robot.stet`.
+a manoeuvre and parks in steps. Run one with `stet run examples/robot.stet`.
 
 ## The calls
 | Call | What it does |
 |-|-|
 | `open(deadline, now, grace: d)` | Opens a scope with no parent, and returns its id. For no deadline, pass `MonotonicTime.distant_future()`. |
 | `open_child(parent, limit, now, grace: d)` | Opens a child. The limit is `:at(time)`, `:after(duration)`, `:share(Share(1, 3))` or `:inherit`. It fails if the parent has finished. |
+| `open_cleanup(owner, limit, now, grace: d)` | Opens a cleanup scope for an owner that's cleaning up. Otherwise it fails with `NotCleaningUp`, whose `state` is `:running`, `:overrun` or `:finished`. |
 | `cancel(id, reason, now)` | Cancels a scope and its descendants. |
-| `finish(id, now)` | Ends a scope, and returns `:in_time`, `:cleaned_up(why)` or `:overran(why)`, or none if it had already finished. Descendants that are still running are cancelled. |
+| `finish(id, now)` | Ends a scope, and returns `:in_time`, `:cleaned_up(why)` or `:overran(why)`, or none if it had already finished. Its children, its cleanup scopes and their descendants are cancelled if they're still running. |
 | `poll(now)` | Returns the events since the last poll. Events are kept until then, so poll regularly. |
 | `next_poll()` | Says when `poll` will next have something, so that you can sleep until then. |
 | `status(id, now)` | Returns a scope's state, deadline and grace end, or none if it has finished. |
@@ -61,7 +62,8 @@ a manoeuvre with time to park. Run one with `stet run examples/robot.stet`.
   children's, so give the parent enough. If cancelling an ancestor leaves less time to a scope
   that's already cleaning up, that scope gets a `:grace_shortened` event.
 - **A child of a cancelled scope** is cancelled from the start, and its grace period counts from its
-  parent's cancellation, so it may have overrun by the time it's opened. Don't use one for cleanup.
+  parent's cancellation, so it may have overrun by the time it's opened. For cleanup, use
+  `open_cleanup`.
 - **Overrun cleanup.** A cancelled scope that hasn't finished when its grace period ends gets one
   `:overran` event, and its state becomes `:overrun`. With no grace period, that happens at once.
 - **Ids and discarding.** Finishing a scope discards it, and nothing else does. Its id is never used
@@ -71,9 +73,31 @@ a manoeuvre with time to park. Run one with `stet run examples/robot.stet`.
   that's too far ahead can't be taken back. Never pass `distant_future()` as `now`.
 
 Averaged over many calls, a call costs about log n for each scope that it changes, and for each
-unfinished child that was opened in one of those. A tree may be any depth, and its scopes may finish
-in any order. Opening, timing out and finishing a million scopes takes a few seconds, and about
-350 MB if all are open at once.
+unfinished child or cleanup scope that was opened in one of those. A tree may be any depth, and its
+scopes may finish in any order. Opening, timing out and finishing a million scopes takes a few
+seconds, and about 350 MB if all are open at once.
+
+## Cleanup scopes
+Cleanup that needs time limits of its own opens a *cleanup scope* for the cancelled scope, which is
+its *owner*.
+
+```stet
+scopes.cancel(docking, :obstacle, now)
+parking = scopes.open_cleanup(docking, :inherit, now)
+arm = scopes.open_child(parking, :share(Share(1, 3)), now)  // A third of docking's grace period.
+```
+
+- **It starts out running.** Its limit works as a child's does, with the owner's grace end in place
+  of the parent's deadline. Its own grace period ends no later than its owner's.
+- **It heads its own family,** and isn't its owner's child or descendant. Cancelling, timing out or
+  finishing a scope above the owner doesn't cancel it. Otherwise it's an ordinary scope, and once it's
+  cancelled it can own cleanup scopes too. An owner may have several.
+- **Its time can be shortened.** When the owner's grace end comes forward, so does every later
+  deadline and grace end within its cleanup scopes. A running scope gets no event for that, so when
+  the owner gets `:grace_shortened`, ask for `time_left` again.
+- **Finishing the owner** cancels its running cleanup scopes and their descendants, with
+  `:parent_finished`. They get their own grace, up to the owner's grace end, and the scopes above
+  can still shorten them.
 
 ## What's proved
 These hold for any sequence of calls and for times of any size. "The time" is the latest that the
@@ -83,13 +107,13 @@ tree has been given, and a sum that would pass either end of time stops there.
 - A child's deadline never falls after its parent's. Once a parent finishes, the nearest unfinished
   ancestor takes its place.
 - A child gets exactly the deadline that its limit asks for, even one in the past, or its parent's if
-  that's earlier. A deadline never moves, and `time_left` is the time until then, or 0 once the
-  scope has stopped.
+  that's earlier. A deadline never moves outside a cleanup scope. `time_left` is the time until the
+  deadline, or 0 once the scope has stopped.
 - The first call that's given a time at or past a running scope's deadline times it out.
 
 **Cancellation**
-- Cancelling or finishing a scope stops every running descendant. No other scope stops before its
-  deadline.
+- Cancelling or finishing a scope stops every running descendant. Finishing it also stops its own
+  cleanup scopes and their descendants. No other scope stops before its deadline.
 - Each cancellation is reported exactly once, by `poll`. A deadline that has been reached comes
   before a request, and a scope's reason never changes. Cancelling it again changes nothing.
 - A scope that finished in time is never reported.
@@ -110,6 +134,20 @@ tree has been given, and a sum that would pass either end of time stops there.
   `:overran` event. `status` and `finish` say `:cleaning_up` and `:cleaned_up` before that time, and
   `:overrun` and `:overran` from then on.
 
+**Cleanup scopes**
+- `open_cleanup` succeeds exactly when the owner is cleaning up, once the deadlines are applied.
+  Otherwise it opens nothing, and its failure has the owner's state.
+- A cleanup scope starts out running, with exactly the deadline and grace that it asks for, up to
+  its owner's grace end.
+- No deadline or grace end in a cleanup scope, at any depth, falls after the owner's grace end. Once
+  the owner finishes, none moves later, and the nearest unfinished scope above takes its place.
+- Only `cancel` and `finish` move a deadline, only as far as that rule needs, and never into the
+  past. A running scope gets no event.
+- A cleanup scope runs until its deadline, unless it's itself cancelled or finished, or its owner
+  finishes.
+- The other rules here hold in its family too. An owner isn't an ancestor, so a timeout's origin is
+  never above the cleanup scope.
+
 **Polling and panics**
 - `next_poll` is exact, however far off it is: a poll before that time returns nothing, and one at or
   after it returns something. It's none only if nothing is due before `distant_future()`.
@@ -126,7 +164,7 @@ that panics where it's made.
 - The order of different scopes' events, and that the outcome doesn't depend on how often you poll.
   tests/model.tests compares every call with a slow model, on scales from microseconds to years.
 - That finished scopes leave no empty entries behind.
-- Speed. Trees of a million scopes (test/scale.stet), and smaller ones of many shapes
-  (test/shapes.stet), have to get through within a generous limit on CPU time. The figures above for
-  time and memory were measured.
-- What the examples print, and the text of an id or a failure.
+- Speed. Trees of a million scopes (test/scale.stet), smaller ones of many shapes
+  (test/shapes.stet) and 100,000 cleanup scopes (test/cleanup_scale.stet) have to get through within
+  a generous limit on CPU time. The figures above for time and memory were measured.
+- What the examples print, the id in a failure, and the text of an id or a failure.
