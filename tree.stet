@@ -89,25 +89,32 @@ pub fn Tree.advance(edit self, now: MonotonicTime) {
       }
     }
 
-    match @registry.scopes[id].cancellation() {
-      none => {
-        spec before = self
-        @time_out(id)
-        prove every other, _ in old @registry.scopes {
-          if before.registry.is_running(other) and not @registry.is_running(other) {
-            before.is_timeout_reported(other, @registry)
-              and (old self).is_timeout_reported(other, @registry)
-          }
-        }
+    spec before = self
+    @apply_timer(id)
+    proof timeouts_add_up(old self, before, @registry)
+  }
+}
 
-        prove every other, scope in old @registry.scopes {
-          if scope.state is :running and not before.registry.is_running(other) {
-            (old self).is_timeout_reported(other, @registry)
-          }
-        }
-      }
-      some(cancellation) => @registry.mark_overrun(id, cancellation)
+// Times out the scope that's due first, or marks it as overrun.
+fn Tree.apply_timer(edit self, id: ScopeId) {
+  proved require @registry.first_timer() is some((due, first)) and first == id and due <= @now
+  claim @now == old @now and identical(@family, old @family)
+  claim @registry.has_scopes_of(old @registry) and @registry.keeps_limits_of(old @registry)
+  claim @registry.follows(old @registry) and @registry.weight() < (old @registry).weight()
+  claim @registry.events.size > old @registry.events.size
+  claim every other: ScopeId {
+    (old @registry).is_running(other) or not @registry.is_running(other)
+  }
+
+  claim every other, scope in old @registry.scopes {
+    if scope.state is :running and not @registry.is_running(other) {
+      scope.deadline <= @now and (old self).is_timeout_reported(other, @registry)
     }
+  }
+
+  match @registry.scopes[id].cancellation() {
+    none => @time_out(id)
+    some(cancellation) => @registry.mark_overrun(id, cancellation)
   }
 }
 

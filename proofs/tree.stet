@@ -248,3 +248,34 @@ pub proof fn timeouts_stay_reported<Reason: Owned + Copy>(
     if tree.is_timeout_reported(id, before) { tree.is_timeout_reported(id, after) }
   }
 }
+
+// If each of two steps reports the scopes that it stops as timeouts, then so do both together.
+proof fn timeouts_add_up<Reason: Owned + Copy>(
+  first: Tree<Reason>,
+  second: Tree<Reason>,
+  third: Registry<Reason>,
+) {
+  require identical(second.family, first.family) and third.keeps_reports_of(second.registry)
+  require second.registry.has_scopes_of(first.registry)
+  require second.registry.keeps_limits_of(first.registry)
+  require every id, scope in first.registry.scopes {
+    if scope.state is :running and not second.registry.is_running(id) {
+      first.is_timeout_reported(id, second.registry)
+    }
+  }
+
+  require every id, scope in second.registry.scopes {
+    if scope.state is :running and not third.is_running(id) {
+      second.is_timeout_reported(id, third)
+    }
+  }
+
+  claim every id, scope in first.registry.scopes {
+    if scope.state is :running and not third.is_running(id) { first.is_timeout_reported(id, third) }
+  }
+
+  timeouts_stay_reported(first, second.registry, third)
+  prove every id, _ in first.registry.scopes {
+    if second.is_timeout_reported(id, third) { first.is_timeout_reported(id, third) }
+  }
+}
