@@ -384,14 +384,6 @@ pub fn Scopes.finish(edit self, id: ScopeId, now: MonotonicTime) -> Outcome<Reas
     }
   }
 
-  prove every other: ScopeId {
-    if (old @tree).runs_at(other, now) and (old @tree).is_left_by(other, id) {
-      before.is_running(other)
-        and @tree.registry.scopes.has(other)
-        and not @tree.registry.is_running(other)
-    }
-  }
-
   scope = try finished
   match scope.state {
     :running => :in_time

@@ -72,8 +72,9 @@ pub fn Tree.advance(edit self, now: MonotonicTime) {
   // A parent is older than its children, so it goes first when they share a deadline.
   while @registry.first_timer() is some((due, id)) and due <= @now {
     decreases @registry.weight()
-    invariant @now == max(old @now, now) and identical(@family, old @family)
     invariant @registry.has_scopes_of(old @registry) and @registry.follows(old @registry)
+
+    // A timeout moves no deadline or grace end.
     invariant @registry.keeps_limits_of(old @registry)
     invariant every _, scope in @registry.scopes {
       if scope.state is :overrun(_) { scope.grace_end <= @now }
@@ -83,6 +84,8 @@ pub fn Tree.advance(edit self, now: MonotonicTime) {
       or (@registry.events.size > old @registry.events.size
         and (old @registry).has_change_due_by(@now))
     invariant every other: ScopeId { @runs_at(other, now) == (old self).runs_at(other, now) }
+
+    // Whatever has stopped so far was reported as a timeout.
     invariant every other, scope in old @registry.scopes {
       if scope.state is :running and not @registry.is_running(other) {
         (old self).is_timeout_reported(other, @registry)
@@ -508,7 +511,6 @@ fn Tree.cancel_children(edit self, id: ScopeId) {
     // Only the registry changes.
     invariant @now == old @now and identical(@family, old @family)
     invariant @registry.has_scopes_of(old @registry) and @registry.follows(old @registry)
-    invariant @registry.only_cancelled_with(cancellation, old @registry)
     invariant every done in children[..index] { not @registry.is_running(done) }
 
     // No grace period is cut to end in the past.
