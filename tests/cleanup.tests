@@ -1,5 +1,5 @@
-import deadlines { Cancellation, Cause, Change, NotCleaningUp, ScopeId, Scopes, Share, State }
-import ./helpers { at }
+import deadlines { Cancellation, Cause, NotCleaningUp, ScopeId, Scopes, Share }
+import ./helpers { at, poll, status }
 
 type Reason = obstacle | battery_low
 
@@ -18,21 +18,6 @@ fn abandon(edit scopes: Scopes<Reason>, dock: ScopeId) {
 
 fn why(cause: Cause<Reason>, origin: ScopeId, time: Duration) -> Cancellation<Reason> {
   Cancellation { cause, origin, at: at(time) }
-}
-
-// Each event's scope, change and grace end.
-fn poll(edit scopes: Scopes<Reason>, time: Duration) -> List<(ScopeId, Change<Reason>, Duration)> {
-  scopes.poll(at(time)).map(event => (event.scope, event.change, event.grace_end - at(0s)))
-}
-
-// An unfinished scope's state, deadline and grace end.
-fn status(
-  edit scopes: Scopes<Reason>,
-  id: ScopeId,
-  time: Duration,
-) -> (State<Reason>, Duration, Duration) {
-  found = scopes.status(id, at(time)) else panic("the scope has finished")
-  (found.state, found.deadline - at(0s), found.grace_end - at(0s))
 }
 
 test "parking goes in steps that share the grace period" {

@@ -1,4 +1,4 @@
-import deadlines { Cause, Event, ScopeId }
+import deadlines { Cause, Change, Event, ScopeId, Scopes, State }
 
 pub type Why = shutdown | client_left
 
@@ -11,4 +11,22 @@ pub fn causes(events: [Event<Why>]) -> List<(ScopeId, Cause<Why>)> {
     :cancelled(cancellation) = event.change else return none
     (event.scope, cancellation.cause)
   })
+}
+
+// Each event's scope, change and grace end.
+pub fn poll<Reason: Owned + Copy>(
+  edit scopes: Scopes<Reason>,
+  time: Duration,
+) -> List<(ScopeId, Change<Reason>, Duration)> {
+  scopes.poll(at(time)).map(event => (event.scope, event.change, event.grace_end - at(0s)))
+}
+
+// An unfinished scope's state, deadline and grace end.
+pub fn status<Reason: Owned + Copy>(
+  edit scopes: Scopes<Reason>,
+  id: ScopeId,
+  time: Duration,
+) -> (State<Reason>, Duration, Duration) {
+  found = scopes.status(id, at(time)) else panic("the scope has finished")
+  (found.state, found.deadline - at(0s), found.grace_end - at(0s))
 }
