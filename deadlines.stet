@@ -60,7 +60,8 @@ pub type State<Reason: Owned + Copy> =
   | cleaning_up(Cancellation<Reason>)
   | overrun(Cancellation<Reason>)
 
-// While a scope is running, `grace_end` is the latest that its grace period could end.
+// While a scope is running, `grace_end` is the latest that its grace period could end without a
+// renewal.
 pub data Status<Reason: Owned + Copy> {
   state: State<Reason>,
   deadline: MonotonicTime,
@@ -119,8 +120,8 @@ pub type Scopes<Reason: Owned + Copy> { tree: Tree<Reason> }
     }
   }
 
-  // Only `cancel` and `finish` can bring a deadline or a grace end forward. A timeout never does.
-  claim every pub method except [cancel, finish] {
+  // Only `cancel`, `finish` and `renew` can move a deadline or a grace end. A timeout never does.
+  claim every pub method except [cancel, finish, renew] {
     @tree.registry.keeps_limits_of(old @tree.registry)
   }
 
@@ -130,15 +131,22 @@ pub type Scopes<Reason: Owned + Copy> { tree: Tree<Reason> }
     @tree.registry.spares_time_until(@tree.now, old @tree.registry)
   }
 
-  // Only `finish` removes a scope or changes a parent. A scope's grace and depth never change, and
-  // nor does its deadline outside a cleanup scope.
+  // Only `finish` removes a scope or changes a parent. A scope's grace and depth never change.
   claim every pub method except [finish] {
     every id, scope in old @tree.registry.scopes {
       @tree.registry.scopes.has(id)
-        and (scope.cleanup_depth > 0 or @tree.registry.scopes[id].deadline == scope.deadline)
         and @tree.registry.scopes[id].cleanup_depth == scope.cleanup_depth
         and @tree.registry.scopes[id].grace == scope.grace
         and @tree.family.parents.get(id) == (old @tree.family.parents).get(id)
+    }
+  }
+
+  // Outside a cleanup scope, only `renew` moves a deadline.
+  claim every pub method except [renew] {
+    every id, scope in old @tree.registry.scopes {
+      if scope.cleanup_depth == 0 and @tree.registry.scopes.has(id) {
+        @tree.registry.scopes[id].deadline == scope.deadline
+      }
     }
   }
 
@@ -265,6 +273,25 @@ pub fn Scopes.open_cleanup(
     :overrun(_) => fail NotCleaningUp { owner, state: :overrun }
     :cleaning_up(_) => @tree.add_cleanup(owner, limit.deadline(scope.grace_end, @tree.now), grace)
   }
+}
+
+// Moves a running scope's deadline to `duration` from now, unless it's later already, and returns
+// the deadline that it then has. That's never after its parent's deadline, or for a cleanup scope,
+// its owner's grace end. Returns none, and renews nothing, if the scope is cancelled or finished.
+//
+// The scopes that are already open in it keep their deadlines, even those that inherited theirs.
+// The running ones get any grace that its old grace end denied them, as far as the new one allows.
+pub fn Scopes.renew(
+  edit self,
+  id: ScopeId,
+  duration: Duration,
+  now: MonotonicTime,
+) -> MonotonicTime? {
+  @tree.advance(now)
+  if not @tree.registry.is_running(id) { return none }
+
+  @tree.renew(id, @tree.now + duration)
+  @tree.registry.scopes[id].deadline
 }
 
 // Cancels a scope and its descendants. It does nothing to one that's already cancelled or finished.

@@ -9,7 +9,7 @@ import ./orphans { Orphans }
 // `orphans` has every orphan, by the latest of its times that its guardian's grace end limits.
 // That's its own grace end, and also its deadline if it's deeper in cleanup than the guardian is.
 // An orphan in the same cleanup scope as its guardian follows the guardian's deadline, so it's in
-// `orphan_deadlines` too. Outside cleanup scopes, deadlines never move.
+// `orphan_deadlines` too. Outside cleanup scopes, an orphan's deadline never moves.
 pub type Family {
   pub readonly parents: ProofOnly<SpecMap<ScopeId, ScopeId>>,  // Both kinds of link together.
   pub readonly orphans: Orphans,

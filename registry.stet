@@ -4,7 +4,8 @@
 import sorted { SortedMap }
 import ./deadlines { Cancellation, Change, Event, Grace, ScopeId, State }
 
-// While a scope is running, `grace_end` is the latest that its grace period could end.
+// While a scope is running, `grace_end` is the latest that its grace period could end without a
+// renewal.
 pub data Scope<Reason: Owned + Copy> {
   cleanup_depth: Int,  // How many cleanup scopes it was opened within, counting itself.
   deadline: MonotonicTime,
@@ -230,6 +231,27 @@ pub fn Registry.shorten(
     @scopes[id] = shortened
   }
 
+  true
+}
+
+// Moves a running scope's deadline later. Its grace end stays until `restore_grace`.
+pub fn Registry.postpone(edit self, id: ScopeId, deadline: MonotonicTime) {
+  proved require @is_running(id) and deadline >= @scopes[id].deadline
+
+  edit scope = @scopes[id]
+  move_timer(edit @timers, id, scope.deadline, deadline)
+  scope.deadline = deadline
+}
+
+// Gives a running scope all of its grace, up to `grace_limit`. Returns whether it gained any.
+pub fn Registry.restore_grace(edit self, id: ScopeId, grace_limit: MonotonicTime) -> Bool {
+  proved require @scopes.has(id)
+
+  edit scope = @scopes[id]
+  grace_end = min(scope.deadline + scope.grace, grace_limit)
+  if scope.state is not :running or grace_end <= scope.grace_end { return false }
+
+  scope.grace_end = grace_end
   true
 }
 

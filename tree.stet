@@ -192,6 +192,41 @@ pub fn Tree.add_cleanup(
   id
 }
 
+// Moves a running scope's deadline as close to the one it wants as its parent allows, unless it's
+// later already.
+pub fn Tree.renew(edit self, id: ScopeId, wanted_deadline: MonotonicTime) {
+  proved require @registry.is_running(id)
+
+  scope = @registry.scopes[id]
+  deadline = match @family.parent_of(id) {
+    some(parent) => min(wanted_deadline, @registry.scopes[parent].deadline_limit(scope))
+    none => wanted_deadline
+  }
+
+  if deadline <= scope.deadline { return }
+
+  @registry.postpone(id, deadline)
+  spread_grace(edit @registry, @family, id)
+}
+
+// Gives a renewed scope and its running descendants the grace that there's now room for. The walk
+// stops at a scope that gains none, and needn't visit orphans, since they've been cancelled.
+fn spread_grace<Reason: Owned + Copy>(
+  edit registry: Registry<Reason>,
+  family: Family,
+  top: ScopeId,
+) {
+  var pending: List<ScopeId> = [top]
+  while pending.pop() is some(id) {
+    grace_limit = match family.parent_of(id) {
+      some(parent) => registry.scopes[parent].grace_end
+      none => MonotonicTime.distant_future()
+    }
+
+    if registry.restore_grace(id, grace_limit) { pending.append(family.own_children_of(id)) }
+  }
+}
+
 // Cancels a scope and its descendants, each before its own children, unless it isn't running.
 pub fn Tree.cancel(edit self, top: ScopeId, cancellation: Cancellation<Reason>) {
   claim @now == old @now and identical(@family, old @family)
