@@ -22,6 +22,7 @@ type Action =
   | open(Span?, Span)
   | open_child(Pick, Want, Span)
   | open_cleanup(Pick, Want, Span)
+  | renew(Pick, Timeout)
   | cancel(Pick, Why)
   | finish(Pick)
   | poll
@@ -176,6 +177,28 @@ fn Model.open_cleanup(edit self, id: ScopeId, owner: Int, want: Want, clock: Int
   @jobs.push(Job { id, parent: none, owner, deadline, grace, grace_end })
 }
 
+// The new deadline keeps to those of the job's ancestors, and to the grace ends of its owners.
+fn Model.renew(edit self, top: Int, duration: Int) -> Int? {
+  if not @is_running(top) { return none }
+
+  var deadline = min(@tick + duration, forever)
+  for ancestor in @ancestors(top) { deadline = min(deadline, @jobs[ancestor].deadline) }
+  for owner in @enclosing(top).filter_map(outer => @jobs[outer].owner) {
+    deadline = min(deadline, @jobs[owner].grace_end)
+  }
+
+  @jobs[top].deadline = max(@jobs[top].deadline, deadline)
+  for index in 0..@jobs.size {
+    if not @is_running(index) or not (index == top or @ancestors(index).has(top)) { continue }
+
+    @jobs[index].grace_end = min(@jobs[index].deadline + @jobs[index].grace, forever)
+    @jobs[index].grace_end =
+      @enclosing(index).map(outer => @jobs[outer].grace_end).min() else forever
+  }
+
+  @jobs[top].deadline
+}
+
 // Why a job can't have a cleanup scope, or none if it can.
 fn Job.refusal(self) -> NotCleaningUp? {
   if @is_finished { return NotCleaningUp { owner: @id, state: :finished } }
@@ -258,6 +281,12 @@ fn act(edit scopes: Scopes<Why>, edit model: Model, action: Action, clock: Int) 
 
       expect owner.refusal() is none
       model.open_cleanup(id, index, want, clock, grace)
+    }
+    :renew(pick, timeout) => {
+      index = model.picked(pick) else return act(edit scopes, edit model, :poll, clock)
+      duration = timeout * model.unit
+      expect scopes.renew(model.jobs[index].id, duration * 1us, now)
+        == model.renew(index, duration).map(tick => time_of(tick))
     }
     :cancel(pick, reason) => {
       index = model.picked(pick) else return act(edit scopes, edit model, :poll, clock)
@@ -378,6 +407,38 @@ test "the package agrees with the model on nested cleanup" (seed: u64) {
     }
 
     steps.push(Step { jump: if rng.below(8) == 0 { 1 } else { 0 }, action })
+  }
+
+  compare(steps)
+}
+
+// Random steps seldom renew a scope that has room to move and descendants that are short of grace.
+// So this grows a tree of short deadlines, with some cleanup in it, and mostly renews its scopes.
+test "the package agrees with the model on frequent renewals" (seed: u64) {
+  var rng = random.new(seed)
+  var steps: List<Step> = [Step { jump: 0, action: :open(2 + rng.below(4), rng.below(8)) }]
+  for level in 0..8 {
+    pick: Pick = rng.below(2)
+    want: Want = if rng.below(2) == 0 { :lasting(2 + rng.below(4)) } else { :same }
+    grace: Span = level + rng.below(5)
+    if level >= 2 and rng.below(4) == 0 {
+      steps.push(Step { jump: 0, action: :cancel(pick, :client_left) })
+      steps.push(Step { jump: 0, action: :open_cleanup(pick, want, grace) })
+    } else {
+      steps.push(Step { jump: 0, action: :open_child(pick, want, grace) })
+    }
+  }
+
+  for _ in 0..20 {
+    pick: Pick = rng.below(9)
+    action: Action = match rng.below(10) {
+      0 => :finish(pick)
+      1 => :cancel(pick, :shutdown)
+      2 => :poll
+      else => :renew(pick, rng.below(13))
+    }
+
+    steps.push(Step { jump: if rng.below(4) == 0 { 1 } else { 0 }, action })
   }
 
   compare(steps)
