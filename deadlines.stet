@@ -287,6 +287,47 @@ pub fn Scopes.renew(
   duration: Duration,
   now: MonotonicTime,
 ) -> MonotonicTime? {
+  claim @tree.now == max(old @tree.now, now)
+  claim (result is not none) == (old @tree).runs_at(id, now)
+  claim if result is some(deadline) {
+    allowed = min(@tree.now + duration, (old @tree).ceiling_of(id))
+    deadline == max((old @tree.registry).scopes[id].deadline, allowed)
+      and deadline == @tree.registry.scopes[id].deadline
+  }
+
+  // Nothing is revived, nothing loses time, and no other deadline moves.
+  claim every other: ScopeId {
+    @tree.registry.is_running(other) == (old @tree).runs_at(other, now)
+  }
+
+  claim every other, before in old @tree.registry.scopes {
+    scope = @tree.registry.scopes[other]
+    scope.deadline >= before.deadline
+      and scope.grace_end >= before.grace_end
+      and (other == id or scope.deadline == before.deadline)
+  }
+
+  // Only the running scopes in it gain grace. The tree's own claims say how much they then have.
+  claim every other, before in old @tree.registry.scopes {
+    @tree.registry.scopes[other].grace_end == before.grace_end
+      or (@tree.registry.is_running(other) and @tree.family.is_under(other, id))
+  }
+
+  // However long it asks for, it's never promised time that a scope above it doesn't have.
+  claim every above, outer in @tree.registry.scopes {
+    if result is some(deadline) and @tree.family.is_under(id, above) {
+      deadline <= if @tree.descends_from(id, above) { outer.deadline } else { outer.grace_end }
+    }
+  } by {
+    tree.descendants_are_within(@tree, above)
+  }
+
+  // It makes no event. If the deadline stays, nothing changes, apart from the passing of time.
+  claim identical(@tree.registry.events, advanced(old @tree, now).registry.events)
+  claim if result is none or result == (old @tree.registry).scopes[id].deadline {
+    identical(@tree, advanced(old @tree, now))
+  }
+
   @tree.advance(now)
   if not @tree.registry.is_running(id) { return none }
 

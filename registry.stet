@@ -237,6 +237,9 @@ pub fn Registry.shorten(
 // Moves a running scope's deadline later. Its grace end stays until `restore_grace`.
 pub fn Registry.postpone(edit self, id: ScopeId, deadline: MonotonicTime) {
   proved require @is_running(id) and deadline >= @scopes[id].deadline
+  claim @scopes.has(id) and @keeps_others(old self, id)
+  claim identical(@scopes[id], Scope { ..old @scopes[id], deadline })
+  claim @follows(old self) and identical(@events, old @events)
 
   edit scope = @scopes[id]
   move_timer(edit @timers, id, scope.deadline, deadline)
@@ -246,6 +249,19 @@ pub fn Registry.postpone(edit self, id: ScopeId, deadline: MonotonicTime) {
 // Gives a running scope all of its grace, up to `grace_limit`. Returns whether it gained any.
 pub fn Registry.restore_grace(edit self, id: ScopeId, grace_limit: MonotonicTime) -> Bool {
   proved require @scopes.has(id)
+  spec before = old @scopes[id]
+  spec allowed = min(before.full_grace_end(), grace_limit)
+
+  claim @scopes.has(id) and @keeps_others(old self, id)
+  claim result == (before.state is :running and allowed > before.grace_end)
+  claim if result {
+    identical(@scopes[id], Scope { ..before, grace_end: allowed })
+      and @headroom() < (old self).headroom()
+  } else {
+    identical(self, old self)
+  }
+
+  claim @follows(old self) and identical(@events, old @events)
 
   edit scope = @scopes[id]
   grace_end = min(scope.deadline + scope.grace, grace_limit)
@@ -353,6 +369,15 @@ pub spec fn Registry.keeps_limits_of(self, before: Registry<Reason>) -> Bool {
     @scopes.has(id)
       and @scopes[id].deadline == scope.deadline
       and @scopes[id].grace_end == scope.grace_end
+  }
+}
+
+// Whether the scopes are as they were, except that running ones may have later grace ends.
+pub spec fn Registry.only_adds_grace_to(self, before: Registry<Reason>) -> Bool {
+  (every id: ScopeId { @scopes.has(id) == before.scopes.has(id) }) and every id, scope in @scopes {
+    identical(scope, Scope { ..before.scopes[id], grace_end: scope.grace_end })
+      and scope.grace_end >= before.scopes[id].grace_end
+      and (scope.state is :running or scope.grace_end == before.scopes[id].grace_end)
   }
 }
 
@@ -491,7 +516,14 @@ pub spec fn Registry.follows(self, before: Registry<Reason>) -> Bool {
     and before.events.is_prefix_of(@events)
 }
 
-// A number that every change to a scope makes smaller, which shows that the tree's loops end.
+// A number that gets smaller whenever a scope gains grace, which shows that a renewal ends.
+pub spec fn Registry.headroom(self) -> Int {
+  claim result >= 0
+
+  @scopes.values().sum(scope => (MonotonicTime.distant_future() - scope.grace_end).micros())
+}
+
+// A number that every other change to a scope makes smaller, which shows that the other loops end.
 pub spec fn Registry.weight(self) -> Int {
   claim result >= 0
 

@@ -196,6 +196,26 @@ pub fn Tree.add_cleanup(
 // later already.
 pub fn Tree.renew(edit self, id: ScopeId, wanted_deadline: MonotonicTime) {
   proved require @registry.is_running(id)
+  claim @now == old @now and identical(@family, old @family)
+  claim identical(@registry.events, old @registry.events)
+  claim every other: ScopeId {
+    @registry.scopes.has(other) == (old @registry).scopes.has(other)
+  }
+
+  claim @registry.scopes[id].deadline
+    == max((old @registry).scopes[id].deadline, min(wanted_deadline, (old self).ceiling_of(id)))
+  claim every other, scope in @registry.scopes {
+    before = (old @registry).scopes[other]
+    identical(scope, Scope { ..before, deadline: scope.deadline, grace_end: scope.grace_end })
+      and (other == id or scope.deadline == before.deadline)
+      and scope.grace_end >= before.grace_end
+      and (scope.grace_end == before.grace_end
+        or (scope.state is :running and @family.is_under(other, id)))
+  }
+
+  claim if @registry.scopes[id].deadline == (old @registry).scopes[id].deadline {
+    identical(self, old self)
+  }
 
   scope = @registry.scopes[id]
   deadline = match @family.parent_of(id) {
@@ -216,15 +236,91 @@ fn spread_grace<Reason: Owned + Copy>(
   family: Family,
   top: ScopeId,
 ) {
+  proved require registry.scopes.has(top)
+  proved require every child, parent in family.parents {
+    parent.number < child.number and registry.is_within(child, parent)
+  }
+
+  proved require every id, _ in family.orphans.by_id { not registry.is_running(id) }
+  proved require every id, _ in registry.scopes {
+    id == top or has_full_grace(registry, family, id)
+  }
+
+  claim registry.only_adds_grace_to(old registry) and registry.follows(old registry)
+  claim identical(registry.events, old registry.events)
+  claim every child, parent in family.parents { registry.is_within(child, parent) }
+  claim every id, _ in registry.scopes { has_full_grace(registry, family, id) }
+  claim every id, scope in registry.scopes {
+    family.is_under(id, top) or scope.grace_end == (old registry).scopes[id].grace_end
+  }
+
   var pending: List<ScopeId> = [top]
   while pending.pop() is some(id) {
-    grace_limit = match family.parent_of(id) {
-      some(parent) => registry.scopes[parent].grace_end
-      none => MonotonicTime.distant_future()
+    decreases (registry.headroom(), pending.size)
+    invariant registry.only_adds_grace_to(old registry) and registry.follows(old registry)
+    invariant identical(registry.events, old registry.events)
+    invariant every child, parent in family.parents { registry.is_within(child, parent) }
+    invariant every waiting in pending {
+      registry.scopes.has(waiting) and family.is_under(waiting, top)
     }
 
-    if registry.restore_grace(id, grace_limit) { pending.append(family.own_children_of(id)) }
+    invariant every other, _ in registry.scopes {
+      pending.has(other) or has_full_grace(registry, family, other)
+    }
+
+    invariant every other, scope in registry.scopes {
+      family.is_under(other, top) or scope.grace_end == (old registry).scopes[other].grace_end
+    }
+
+    if not top_up_grace(edit registry, family, id) { continue }
+
+    // Only its running children can now be short of grace, and none of those is an orphan.
+    children = family.own_children_of(id)
+    prove every other, _ in family.orphans.by_id { not registry.is_running(other) }
+    prove every child, parent in family.parents {
+      if parent == id { children.has(child) or not registry.is_running(child) }
+    }
+
+    prove every other, _ in registry.scopes {
+      pending.has(other) or children.has(other) or has_full_grace(registry, family, other)
+    }
+
+    pending.append(children)
   }
+}
+
+// Gives a running scope all the grace that its parent allows. Returns whether it gained any.
+fn top_up_grace<Reason: Owned + Copy>(
+  edit registry: Registry<Reason>,
+  family: Family,
+  id: ScopeId,
+) -> Bool {
+  proved require registry.scopes.has(id)
+  proved require every child, parent in family.parents {
+    parent.number < child.number and registry.is_within(child, parent)
+  }
+
+  claim registry.keeps_others(old registry, id) and registry.only_adds_grace_to(old registry)
+  claim registry.follows(old registry) and identical(registry.events, old registry.events)
+  claim every child, parent in family.parents { registry.is_within(child, parent) }
+  claim has_full_grace(registry, family, id)
+
+  // Only its children can have come to be short of grace.
+  claim every other, _ in registry.scopes {
+    if family.parents.get(other) != id and has_full_grace(old registry, family, other) {
+      has_full_grace(registry, family, other)
+    }
+  }
+
+  claim if result {
+    registry.headroom() < (old registry).headroom()
+  } else {
+    identical(registry, old registry)
+  }
+
+  parent =
+    family.parent_of(id) else return registry.restore_grace(id, MonotonicTime.distant_future())
+  registry.restore_grace(id, registry.scopes[parent].grace_end)
 }
 
 // Cancels a scope and its descendants, each before its own children, unless it isn't running.
@@ -743,6 +839,25 @@ spec fn only_shortens_below<Reason: Owned + Copy>(
         scope.deadline == before.scopes[id].deadline
       }
   }
+}
+
+// Whether a scope, if it's running, has all the grace that it asked for or all that its parent has.
+spec fn has_full_grace<Reason: Owned + Copy>(
+  registry: Registry<Reason>,
+  family: Family,
+  id: ScopeId,
+) -> Bool {
+  scope = registry.scopes.get(id) else return true
+  scope.state is not :running
+    or scope.grace_end == scope.full_grace_end()
+    or (family.parents.get(id) is some(parent)
+      and registry.scopes.get(parent)?.grace_end == scope.grace_end)
+}
+
+// The latest deadline that the scope above this one allows it.
+pub spec fn Tree.ceiling_of(self, id: ScopeId) -> MonotonicTime {
+  parent = @family.parents.get(id) else return MonotonicTime.distant_future()
+  latest_deadline(@registry.scopes[id], @registry.scopes[parent])
 }
 
 // Whether the family can find every orphan whose deadline has to move when its guardian changes.
