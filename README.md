@@ -48,6 +48,7 @@ a manoeuvre and parks in steps. Run one with `stet run examples/robot.stet`.
 | `open(deadline, now, grace: d)` | Opens a scope with no parent, and returns its id. For no deadline, pass `MonotonicTime.distant_future()`. |
 | `open_child(parent, limit, now, grace: d)` | Opens a child. The limit is `:at(time)`, `:after(duration)`, `:share(Share(1, 3))` or `:inherit`. It fails if the parent has finished. |
 | `open_cleanup(owner, limit, now, grace: d)` | Opens a cleanup scope for an owner that's cleaning up. Otherwise it fails with `NotCleaningUp`, whose `state` is `:running`, `:overrun` or `:finished`. |
+| `renew(id, duration, now)` | Moves a running scope's deadline to `duration` from now, within the limits under Heartbeats below, and returns the deadline that it then has. Returns none if the scope is cancelled or has finished. |
 | `cancel(id, reason, now)` | Cancels a scope and its descendants. |
 | `finish(id, now)` | Ends a scope, and returns `:in_time`, `:cleaned_up(why)` or `:overran(why)`, or none if it had already finished. Its children, its cleanup scopes and their descendants are cancelled if they're still running. |
 | `poll(now)` | Returns the events since the last poll. Events are kept until then, so poll regularly. |
@@ -76,6 +77,30 @@ Averaged over many calls, a call costs about log n for each scope that it change
 unfinished child or cleanup scope that was opened in one of those. A tree may be any depth, and its
 scopes may finish in any order. Opening, timing out and finishing a million scopes takes a few
 seconds, and about 350 MB if all are open at once.
+
+## Heartbeats
+To time out after 10 s of silence, renew a scope whenever data arrives. It keeps its id and its
+children.
+
+```stet
+download = scopes.open_child(request, :after(10s), now)
+
+// Each time that data arrives:
+if scopes.renew(download, 10s, now) is none { return }  // It has already stopped.
+```
+
+- **A deadline that's already later stays,** so a duration of 0 or less changes nothing.
+- **A renewal stops at the parent's deadline,** or for a cleanup scope, at its owner's grace end. So
+  the deadline that's returned may be earlier than you asked for. To go further, renew the parent
+  first.
+- **Scopes that are already open in it keep their deadlines, even those that inherited theirs.** To
+  keep one going, renew it too, after its parent.
+- **Its grace period counts from the new deadline.** Its running descendants get any grace that its
+  old grace end denied them, as far as the new one allows. A cancelled scope keeps its grace end.
+- **A renewal makes no event,** but `status`, `time_left` and `next_poll` show it at once.
+
+Renew as often as you like. A million renewals of a scope with no children take about 0.1 s, and
+memory doesn't grow with them. A renewal that moves a scope's grace end also visits its children.
 
 ## Cleanup scopes
 Cleanup that needs time limits of its own opens a *cleanup scope* for the cancelled scope, which is
@@ -107,8 +132,8 @@ tree has been given, and a sum that would pass either end of time stops there.
 - A child's deadline never falls after its parent's. Once a parent finishes, the nearest unfinished
   ancestor takes its place.
 - A child gets exactly the deadline that its limit asks for, even one in the past, or its parent's if
-  that's earlier. A deadline never moves outside a cleanup scope. `time_left` is the time until the
-  deadline, or 0 once the scope has stopped.
+  that's earlier. Outside a cleanup scope, only `renew` moves a deadline. `time_left` is the time
+  until the deadline, or 0 once the scope has stopped.
 - The first call that's given a time at or past a running scope's deadline times it out.
 
 **Cancellation**
@@ -127,6 +152,7 @@ tree has been given, and a sum that would pass either end of time stops there.
 - A scope gets all the grace that it asked for, counted from its cancellation or its deadline,
   whichever is earlier. If its parent's grace period ends sooner, it gets until then, even once that
   parent has finished. Only `cancel` and `finish` can bring an end forward, and never into the past.
+  Only `renew` can move one later, and never a cancelled scope's.
 - The `grace_end` in a scope's latest event is when its grace period really ends, so after a poll a
   child's is never later than its parent's. A `:grace_shortened` event gives an earlier end than the
   scope's event before it, and `:overran` gives the same one. An event never changes while it waits.
@@ -140,13 +166,24 @@ tree has been given, and a sum that would pass either end of time stops there.
 - A cleanup scope starts out running, with exactly the deadline and grace that it asks for, up to
   its owner's grace end.
 - No deadline or grace end in a cleanup scope, at any depth, falls after the owner's grace end. Once
-  the owner finishes, none moves later, and the nearest unfinished scope above takes its place.
-- Only `cancel` and `finish` move a deadline, only as far as that rule needs, and never into the
-  past. A running scope gets no event.
+  the owner finishes, the nearest unfinished scope above takes its place.
+- Only `cancel` and `finish` bring a deadline forward, only as far as that rule needs, and never into
+  the past. A running scope gets no event.
 - A cleanup scope runs until its deadline, unless it's itself cancelled or finished, or its owner
   finishes.
 - The other rules here hold in its family too. An owner isn't an ancestor, so a timeout's origin is
   never above the cleanup scope.
+
+**Renewals**
+- `renew` returns a deadline exactly when the scope is running, once the deadlines are applied. It's
+  the time plus the duration, up to the parent's deadline or the owner's grace end, or the old
+  deadline if that's later. The scope then has that deadline.
+- A renewal never brings a deadline or a grace end forward, never revives a scope that has stopped,
+  and changes no other scope's deadline.
+- It never gives a scope a deadline after that of any ancestor, or the grace end of any owner above it.
+- The scope and its running descendants then have all the grace that they asked for, up to their
+  parents' grace ends. A scope that's cancelled, or isn't within the renewed one, keeps its grace end.
+- It makes no event. If the deadline stays, nothing changes but what the passing of time brings.
 
 **Polling and panics**
 - `next_poll` is exact, however far off it is: a poll before that time returns nothing, and one at or
@@ -165,6 +202,7 @@ that panics where it's made.
   tests/model.tests compares every call with a slow model, on scales from microseconds to years.
 - That finished scopes leave no empty entries behind.
 - Speed. Trees of a million scopes (test/scale.stet), smaller ones of many shapes
-  (test/shapes.stet) and 100,000 cleanup scopes (test/cleanup_scale.stet) have to get through within
-  a generous limit on CPU time. The figures above for time and memory were measured.
+  (test/shapes.stet), 100,000 cleanup scopes (test/cleanup_scale.stet) and a million renewals
+  (test/renewal_scale.stet) have to get through within a generous limit on CPU time, and the renewals
+  within 1 MB of memory. The figures above for time and memory were measured.
 - What the examples print, the id in a failure, and the text of an id or a failure.
