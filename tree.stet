@@ -258,7 +258,6 @@ fn spread_grace<Reason: Owned + Copy>(
   while pending.pop() is some(id) {
     decreases (registry.headroom(), pending.size)
     invariant registry.only_adds_grace_to(old registry) and registry.follows(old registry)
-    invariant identical(registry.events, old registry.events)
     invariant every child, parent in family.parents { registry.is_within(child, parent) }
     invariant every waiting in pending {
       registry.scopes.has(waiting) and family.is_under(waiting, top)
