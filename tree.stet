@@ -225,6 +225,8 @@ pub fn Tree.renew(edit self, id: ScopeId, wanted_deadline: MonotonicTime) {
 
   if deadline <= scope.deadline { return }
 
+  // No other scope is short of grace. Saying so makes the proof much quicker.
+  prove every other, _ in @registry.scopes { has_full_grace(@registry, @family, other) }
   @registry.postpone(id, deadline)
   spread_grace(edit @registry, @family, id)
 }
