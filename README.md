@@ -203,6 +203,7 @@ that panics where it's made.
 - That finished scopes leave no empty entries behind.
 - Speed. Trees of a million scopes (test/scale.stet), smaller ones of many shapes
   (test/shapes.stet), 100,000 cleanup scopes (test/cleanup_scale.stet) and a million renewals
-  (test/renewal_scale.stet) have to get through within a generous limit on CPU time, and the renewals
-  within 1 MB of memory. The figures above for time and memory were measured.
+  (test/renewal_scale.stet) have to get through within a generous limit on CPU time. The renewals
+  of a scope with no children also have a limit of 1 MB on memory. The figures above for time and
+  memory were measured.
 - What the examples print, the id in a failure, and the text of an id or a failure.
