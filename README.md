@@ -126,7 +126,8 @@ arm = scopes.open_child(parking, :share(Share(1, 3)), now)  // A third of dockin
 
 ## What's proved
 These hold for any sequence of calls and for times of any size. "The time" is the latest that the
-tree has been given, and a sum that would pass either end of time stops there.
+tree has been given, and a sum that would pass either end of time stops there. A scope has "stopped"
+once it's cancelled or finished, whether or not you've stopped its work.
 
 **Deadlines**
 - A child's deadline never falls after its parent's. Once a parent finishes, the nearest unfinished
@@ -143,16 +144,20 @@ tree has been given, and a sum that would pass either end of time stops there.
   before a request, and a scope's reason never changes. Cancelling it again changes nothing.
 - A scope that finished in time is never reported.
 - A timeout is dated at the deadline, and its origin is the outermost ancestor that shares that
-  deadline, or else the scope itself. What `cancel` or `finish` stops gets that call's cause, scope
-  and time. A child that's opened in a cancelled parent gets the parent's.
+  deadline, or else the scope itself.
+- A scope that's cancelled by `cancel` or `finish` gets that call's cause and time, and its origin is
+  the scope that the call named. A child that's opened in a cancelled parent gets the parent's cause,
+  time and origin.
 
 **Grace periods**
-- A child's grace period never ends after its parent's does. For a parent that finishes in time,
-  that's the latest that its grace period could have ended, counting from its deadline.
+- A child's grace period never ends after its parent's does. If the parent finishes in time, its
+  grace period counts from its deadline, so its children may still be cleaning up long after it
+  finished.
 - A scope gets all the grace that it asked for, counted from its cancellation or its deadline,
   whichever is earlier. If its parent's grace period ends sooner, it gets until then, even once that
-  parent has finished. Only `cancel` and `finish` can bring an end forward, and never into the past.
-  Only `renew` can move one later, and never a cancelled scope's.
+  parent has finished.
+- Only `cancel` and `finish` can make a grace end earlier, and they never move it into the past. Only
+  `renew` can make one later. A cancelled scope gets no more grace, even if its parent is renewed.
 - The `grace_end` in a scope's latest event is when its grace period really ends, so after a poll a
   child's is never later than its parent's. A `:grace_shortened` event gives an earlier end than the
   scope's event before it, and `:overran` gives the same one. An event never changes while it waits.
@@ -167,8 +172,8 @@ tree has been given, and a sum that would pass either end of time stops there.
   its owner's grace end.
 - No deadline or grace end in a cleanup scope, at any depth, falls after the owner's grace end. Once
   the owner finishes, the nearest unfinished scope above takes its place.
-- Only `cancel` and `finish` bring a deadline forward, only as far as that rule needs, and never into
-  the past. A running scope gets no event.
+- Only `cancel` and `finish` can make a deadline earlier. They move it just far enough to fit the
+  owner's grace end, and never into the past. A running scope gets no event for that.
 - A cleanup scope runs until its deadline, unless it's itself cancelled or finished, or its owner
   finishes.
 - The other rules here hold in its family too. An owner isn't an ancestor, so a timeout's origin is
@@ -178,7 +183,7 @@ tree has been given, and a sum that would pass either end of time stops there.
 - `renew` returns a deadline exactly when the scope is running, once the deadlines are applied. It's
   the time plus the duration, up to the parent's deadline or the owner's grace end, or the old
   deadline if that's later. The scope then has that deadline.
-- A renewal never brings a deadline or a grace end forward, never revives a scope that has stopped,
+- A renewal never makes a deadline or a grace end earlier, never revives a scope that has stopped,
   and changes no other scope's deadline.
 - It never gives a scope a deadline after that of any ancestor, or the grace end of any owner above it.
 - The scope and its running descendants then have all the grace that they asked for, up to their
@@ -191,8 +196,14 @@ tree has been given, and a sum that would pass either end of time stops there.
 - Every call ends, and the package's own code can't panic, short of opening 2^63 scopes.
 
 The proofs take each id to be from the tree that it's given to, which nothing checks. They're checked
-for reasons of type Int and for those of the examples. Your own `stet prove` checks some of them
-again for your type, which takes about a minute the first time.
+in this folder, for reasons of type Int and for those of the examples.
+
+**In your own project,** some of the proofs are done again for your type of reason, and they don't
+all go through at present. REVIEWS.md has both failures.
+- `stet prove` takes up to about a minute the first time. It passed for all but one of the 30 types
+  that were tried.
+- `stet release` fails, because there it can't prove that the package won't panic. `stet run` and
+  `stet build` work.
 
 **Checked at run time:** a negative grace period, or a share outside 0 to 1, is a caller's mistake
 that panics where it's made.
