@@ -60,3 +60,65 @@ The README or NOTES.md allows each of these. I tried them, and each could hurt a
 - A million scopes open at once, in four shapes: about 1 s, and 260 to 390 MB. A million renewals:
   0.1 s. A million requests, each with cleanup and scopes left behind: 1.8 s, with memory flat.
 - Both examples, the plain tests, and the README's example in outside projects.
+
+## 2027-01-06, a second look, at 25a8b1e
+This looked where the review above didn't. It found one small bug. The code hasn't changed since
+that review, so its two bugs are still open, and they matter more.
+
+### Bug
+**3. A child's grace period can end before the cancellation that it's told of.**
+- *Input.* At 0, open Request (deadline 60, grace 10), and at 5 cancel it. At 6, open a child with
+  the limit `:at(2)` and grace 2, as for a queued job whose own deadline has passed. Then poll.
+- *Right answer.* The child timed out (origin itself, at 2, grace end 4). SPEC.md asks for "the
+  first reason that applied", and NOTES.md says that a scope whose deadline has already passed "times
+  out at that deadline". That's what it gets if it's opened at 1 or at 4. The owner might instead
+  want Request's reason, at 5, but then the grace end is 7, since the README says that such a child's
+  "grace period counts from its parent's cancellation".
+- *What it did.* It gave half of each: Request's reason and origin, at 5, with grace end 4, and then
+  `:overran`. `open_cleanup` on the child fails with `:overrun`. The README's proved rules allow each
+  half, and NOTES.md allows that grace end, so the documents also disagree with each other.
+
+### More on bug 1
+I found no way for a user to get round it. `stet publish` passes on a clone, and says that programs
+that trust the package will assume its claims. But the README's first example still can't be
+released:
+
+| The package is added from | Its entry in package.stet | `stet release` fails with |
+|-|-|-|
+| the published archive | as `stet add` wrote it | the 14 "unproved" errors |
+| this folder | marked `trusted` | 14 "unproved" errors |
+| the published archive | marked `trusted` | "the claim at deps/local.deadlines/registry.stet:275 isn't proved", after the search reaches its limit in `Tree.apply_timer<Reason>` |
+
+### For the owner to decide
+None of these breaks a rule, but each could hurt a user.
+- **A large reason takes memory for every descendant.** Cancelling a parent of 100,000 children with
+  a 10 KB Text, such as a stack trace, took 1.9 GB, against 31 MB with 10 bytes. As a `Frozen<Text>`,
+  it took 23 MB. The README's figure for memory doesn't say that it's for small reasons.
+- **A share isn't divided again when cleanup is shortened.** A robot's first parking step has a
+  third of a 30 s grace period. The mission is then cancelled with 2 s of grace, and that step gets
+  all 2 s. If it uses them, the step that sets the brake is cancelled from the start.
+- **A child of a renewed scope times out sooner than it asked to.** In a 10 s download, open a child
+  for 30 s, and renew the download every second. The child times out at 10, and names itself as the
+  origin, though the limit was the download's. The README warns of inherited deadlines by name, but
+  not of those that were cut short.
+- **A heartbeat can use up the scope's time for cleanup.** In a 10 s request with no grace, a
+  download has deadline 5 and grace end 8. Renewing it for 10 at 4 makes both 10.
+- **After the clock goes back, a caller that sleeps hears of a cancellation late.** If the tree has
+  seen 100, and a scope is cancelled at 40, `next_poll` says 100, though a poll at 40 returns the event.
+- **Cancelling a deep chain from the bottom makes about n²/2 events,** if each level has a little
+  more grace than its parent. 5,000 scopes made 12.5 million events, in 4.5 s and 576 MB.
+- **A cause can't be printed.** `"{why.cause}"` doesn't compile in a user's project, even with Text
+  reasons, so logging one takes a `match`.
+
+### What I tried
+All of it ran in outside projects that import the package.
+- 10,000 random runs of 120 steps, each repeated with one thing changed: waking at every `next_poll`
+  in place of one poll at the end, going on from a copy of the tree at each step, and moving all the
+  times to the middle or the end of their range. The answers and the order of events never differed.
+- 1,000 of those runs in JavaScript and WebAssembly builds, which matched the native one.
+- 400 tasks on four cores, sharing a tree through a locked port, with stale readings of the real
+  clock. For each of 176,000 scopes, the cancellations and overruns reported matched what `finish` said.
+- Two million requests with Text reasons, each leaving a scope behind in its cleanup: 8 s, in under
+  15 MB. Renewals stayed quick down a chain of 1,000, and after a million children had come and gone.
+- A user's own generated tests and claims over the package's calls, an id that a tree hadn't given
+  out, the text and id of the failures, and the `time_left` of an endless scope as a real timeout.
