@@ -33,3 +33,34 @@ expect_release_prints() {
 new_project first_example
 readme_block '# deadlines' >src/main.stet
 expect_release_prints "$(readme_block '# deadlines' 2)"
+
+# A release only checks the code that a program reaches, so this one reaches all of it. It also asks
+# for proofs of its own guards, as a careful program would.
+new_project every_call
+cat >src/main.stet <<'END'
+must only panic explicitly
+
+import local/deadlines { Scopes, Share }
+
+fn make_every_call<Reason: Owned + Copy>(reason: Reason) {
+  var scopes = Scopes<Reason>.new()
+  now = Clock.monotonic()
+  request = scopes.open(now + 60s, now, grace: 5s)
+  call = scopes.open_child(request, :share(Share(1, 3)), now, grace: 2s)
+  _ = scopes.renew(call, 30s, now)
+  working = scopes.time_left(call, now)
+  scopes.cancel(request, reason, now)
+  cleanup = scopes.open_cleanup(call, :inherit, now)
+  status = scopes.status(cleanup, now) else panic("the cleanup hasn't finished")
+  _ = scopes.finish(call, now)
+  events = scopes.poll(now)
+  wake = scopes.next_poll() else panic("the request is still cleaning up")
+  Console.print("{working} {status.deadline - now} {events.size} {wake - now}")
+}
+
+fn main() { make_every_call(7) }
+END
+for call in $(sed -n 's/^pub fn Scopes\(\.[a-z_]*(\).*/\1/p' "$package/deadlines.stet"); do
+  grep -qF "$call" src/main.stet || { echo "nothing calls Scopes$call)"; exit 1; }
+done
+expect_release_prints '30s 2s 4 5s'
