@@ -32,6 +32,7 @@ children hold within each family.
 16. A renewal never brings a deadline forward, and never revives a scope that has stopped.
 17. Renewing a scope changes no other scope's deadline.
 18. Memory doesn't grow with the number of renewals.
+19. A program that imports the package as documented can be released.
 
 ## Other rules that a user would notice
 - Finishing a parent cancels its running children, with the cause `:parent_finished`.

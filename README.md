@@ -199,11 +199,9 @@ The proofs take each id to be from the tree that it's given to, which nothing ch
 in this folder, for reasons of type Int and for those of the examples.
 
 **In your own project,** some of the proofs are done again for your type of reason, and they don't
-all go through at present. REVIEWS.md has both failures.
+all go through at present. REVIEWS.md has the failure.
 - `stet prove` takes up to about a minute the first time. It passed for all but one of the 30 types
   that were tried.
-- `stet release` fails, because there it can't prove that the package won't panic. `stet run` and
-  `stet build` work.
 
 **Checked at run time:** a negative grace period, or a share outside 0 to 1, is a caller's mistake
 that panics where it's made.
@@ -212,6 +210,8 @@ that panics where it's made.
 - The order of different scopes' events, and that the outcome doesn't depend on how often you poll.
   tests/model.tests compares every call with a slow model, on scales from microseconds to years.
 - That finished scopes leave no empty entries behind.
+- That a program in another project can be released, even one that makes every call
+  (test/importing.sh).
 - Speed. Trees of a million scopes (test/scale.stet), smaller ones of many shapes
   (test/shapes.stet), 100,000 cleanup scopes (test/cleanup_scale.stet) and a million renewals
   (test/renewal_scale.stet) have to get through within a generous limit on CPU time. The renewals

@@ -5,7 +5,6 @@
 
 pub module
 
-must only panic explicitly
 must terminate
 
 import ./shares

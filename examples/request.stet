@@ -1,5 +1,8 @@
 // A request handler divides 600 ms among three backend calls, on the real clock. The time that a
 // quick call doesn't use goes to the later ones, and a slow call can't starve them.
+
+must only panic explicitly
+
 import deadlines { Scopes, Share }
 import tasks
 

@@ -1,6 +1,9 @@
 // A robot abandons a manoeuvre when it sees an obstacle, and parks in steps that share the grace
 // period. Then its battery runs low, which leaves less time, and one step doesn't make it. The time
 // is simulated, in ticks.
+
+must only panic explicitly
+
 import deadlines { Cause, ScopeId, Scopes, Share }
 
 type Reason = obstacle | battery_low
@@ -34,7 +37,8 @@ fn describe(cause: Cause<Reason>) -> Str {
 }
 
 fn Robot.say(self, scope: ScopeId, text: Str) {
-  Console.print("{(@now - start).float_seconds().to_fixed(1)}s  {@names[scope]}: {text}")
+  name = @names.get(scope) else panic("each scope is named when it's opened")
+  Console.print("{(@now - start).float_seconds().to_fixed(1)}s  {name}: {text}")
 }
 
 fn Robot.report_events(edit self) {
