@@ -64,3 +64,12 @@ for call in $(sed -n 's/^pub fn Scopes\(\.[a-z_]*(\).*/\1/p' "$package/deadlines
   grep -qF "$call" src/main.stet || { echo "nothing calls Scopes$call)"; exit 1; }
 done
 expect_release_prints '30s 2s 4 5s'
+
+new_project rich_reason
+readme_block '# deadlines' | sed '/^type Reason/d' >src/main.stet
+cat >>src/main.stet <<'END'
+
+type Reason = client_left | failed(Text) | hot(F64) | many(List<Reason>) | tags(Map<Text, Int>)
+END
+stet prove --thorough --fresh
+expect_release_prints "$(readme_block '# deadlines' 2)"
