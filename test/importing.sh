@@ -65,6 +65,15 @@ for call in $(sed -n 's/^pub fn Scopes\(\.[a-z_]*(\).*/\1/p' "$package/deadlines
 done
 expect_release_prints '30s 2s 4 5s'
 
+# A proof that's searched for again with the user's type of reason can fail for that type alone. So
+# a program that has no claims of its own mustn't be left any of the package's to prove.
+stet prove --thorough --fresh 2>&1 | tee "$projects/verdict"
+grep -q '^prove: passed' "$projects/verdict"
+if grep -Eq '^Proved +[0-9]+ claim' "$projects/verdict"; then
+  echo "the package's claims were proved again. Has a 'pub' function got a 'proved require'?"
+  exit 1
+fi
+
 new_project rich_reason
 readme_block '# deadlines' | sed '/^type Reason/d' >src/main.stet
 cat >>src/main.stet <<'END'
