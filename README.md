@@ -198,10 +198,14 @@ once it's cancelled or finished, whether or not you've stopped its work.
 The proofs take each id to be from the tree that it's given to, which nothing checks. They're checked
 in this folder, for reasons of type Int and for those of the examples.
 
-**In your own project,** some of the proofs are done again for your type of reason, and they don't
-all go through at present. REVIEWS.md has the failure.
-- `stet prove` takes up to about a minute the first time. It passed for all but one of the 30 types
-  that were tried.
+**In your own project,** `stet prove` and `stet release` don't do these proofs again, so they pass
+whatever your type of reason is. That changes only if you ask for a proof about the package's calls.
+- **A claim of your own that relies on them** has the package's claims proved again for your type,
+  in about a minute. That can't be promised for every type, since the search may reach its limit. If
+  it does, use an Int as the reason and keep the details in a Map of your own, or make yours a
+  `tested claim`.
+- **`must not panic` and `must terminate`** are refused in code that calls the package.
+  `must only panic explicitly` works.
 
 **Checked at run time:** a negative grace period, or a share outside 0 to 1, is a caller's mistake
 that panics where it's made.
@@ -210,8 +214,8 @@ that panics where it's made.
 - The order of different scopes' events, and that the outcome doesn't depend on how often you poll.
   tests/model.tests compares every call with a slow model, on scales from microseconds to years.
 - That finished scopes leave no empty entries behind.
-- That a program in another project can be released, even one that makes every call
-  (test/importing.sh).
+- That a program in another project can be released, even one that makes every call, and is left
+  none of the package's claims to prove (test/importing.sh).
 - Speed. Trees of a million scopes (test/scale.stet), smaller ones of many shapes
   (test/shapes.stet), 100,000 cleanup scopes (test/cleanup_scale.stet) and a million renewals
   (test/renewal_scale.stet) have to get through within a generous limit on CPU time. The renewals

@@ -87,7 +87,7 @@ pub fn Family.orphans_due_after(self, parent: ScopeId, time: MonotonicTime) -> L
   @orphan_deadlines.outlasting(parent, time)
 }
 
-pub fn Family.link(edit self, child: ScopeId, parent: ScopeId) {
+internal fn Family.link(edit self, child: ScopeId, parent: ScopeId) {
   proved require not @parents.has(child)
   claim @parents.get(child) == parent and identical(@orphans, old @orphans)
   claim identical(@orphan_deadlines, old @orphan_deadlines)
@@ -101,7 +101,7 @@ pub fn Family.link(edit self, child: ScopeId, parent: ScopeId) {
 }
 
 // Makes an orphan of a child whose parent is about to be removed. It may be one already.
-pub fn Family.make_orphan(
+internal fn Family.make_orphan(
   edit self,
   child: ScopeId,
   parent: ScopeId,
@@ -128,7 +128,7 @@ pub fn Family.make_orphan(
 }
 
 // Takes a scope out of the tree. Its children move up to its parent, if it has one.
-pub fn Family.remove(edit self, id: ScopeId) {
+internal fn Family.remove(edit self, id: ScopeId) {
   proved require every child, parent in @parents {
     if parent == id { child != id and @orphans.by_id.has(child) }
   }

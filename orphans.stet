@@ -83,7 +83,7 @@ pub fn Orphans.remove(edit self, id: ScopeId) {
 }
 
 // Forgets a finished scope. Its orphans go to its parent, or are released if it has none.
-pub fn Orphans.pass_up(edit self, finished: ScopeId, parent: ScopeId?) {
+internal fn Orphans.pass_up(edit self, finished: ScopeId, parent: ScopeId?) {
   proved require parent != finished
   claim not @by_id.has(finished)
   claim every id: ScopeId {
@@ -104,7 +104,7 @@ pub fn Orphans.pass_up(edit self, finished: ScopeId, parent: ScopeId?) {
 
 // Gives one guardian's orphans to another. Only the smaller of their two groups is visited, so an
 // orphan is moved about log n times on average, however many guardians it has.
-pub fn Orphans.hand_over(edit self, giver: ScopeId, receiver: ScopeId) {
+internal fn Orphans.hand_over(edit self, giver: ScopeId, receiver: ScopeId) {
   proved require giver != receiver
   claim every id: ScopeId {
     guardian = (old self).guardian_of(id)

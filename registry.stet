@@ -120,7 +120,7 @@ pub fn Registry.first_timer(self) -> (MonotonicTime, ScopeId)? {
 }
 
 // Adds a running scope, whose grace period will end no later than `grace_limit`.
-pub fn Registry.add(
+internal fn Registry.add(
   edit self,
   deadline: MonotonicTime,
   grace: Grace,
@@ -151,7 +151,7 @@ pub fn Registry.add(
 
 // Cancels a scope if it's running, and has its grace period end no later than `grace_limit`.
 // Returns whether anything changed.
-pub fn Registry.cancel(
+internal fn Registry.cancel(
   edit self,
   id: ScopeId,
   cancellation: Cancellation<Reason>,
@@ -194,7 +194,7 @@ pub fn Registry.cancel(
 
 // Brings a scope's deadline and grace end forward to these limits, without cancelling it. Only a
 // cancelled scope's new grace end is reported. Returns whether anything changed.
-pub fn Registry.shorten(
+internal fn Registry.shorten(
   edit self,
   id: ScopeId,
   deadline_limit: MonotonicTime,
@@ -235,7 +235,7 @@ pub fn Registry.shorten(
 }
 
 // Moves a running scope's deadline later. Its grace end stays until `restore_grace`.
-pub fn Registry.postpone(edit self, id: ScopeId, deadline: MonotonicTime) {
+internal fn Registry.postpone(edit self, id: ScopeId, deadline: MonotonicTime) {
   proved require @is_running(id) and deadline >= @scopes[id].deadline
   claim @scopes.has(id) and @keeps_others(old self, id)
   claim identical(@scopes[id], Scope { ..old @scopes[id], deadline })
@@ -247,7 +247,7 @@ pub fn Registry.postpone(edit self, id: ScopeId, deadline: MonotonicTime) {
 }
 
 // Gives a running scope all of its grace, up to `grace_limit`. Returns whether it gained any.
-pub fn Registry.restore_grace(edit self, id: ScopeId, grace_limit: MonotonicTime) -> Bool {
+internal fn Registry.restore_grace(edit self, id: ScopeId, grace_limit: MonotonicTime) -> Bool {
   proved require @scopes.has(id)
   spec before = old @scopes[id]
   spec allowed = min(before.full_grace_end(), grace_limit)
@@ -271,7 +271,7 @@ pub fn Registry.restore_grace(edit self, id: ScopeId, grace_limit: MonotonicTime
   true
 }
 
-pub fn Registry.mark_overrun(edit self, id: ScopeId, cancellation: Cancellation<Reason>) {
+internal fn Registry.mark_overrun(edit self, id: ScopeId, cancellation: Cancellation<Reason>) {
   proved require @scopes.has(id) and identical(@scopes[id].state, :cleaning_up(cancellation))
   claim @scopes.has(id) and @keeps_others(old self, id)
   claim identical(@scopes[id], Scope { ..old @scopes[id], state: :overrun(cancellation) })

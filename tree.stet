@@ -155,7 +155,7 @@ pub fn Tree.add_root(edit self, deadline: MonotonicTime, grace: Grace) -> ScopeI
 }
 
 // The child of a cancelled scope is cancelled from the start, along with its parent.
-pub fn Tree.add_child(
+internal fn Tree.add_child(
   edit self,
   parent_id: ScopeId,
   wanted_deadline: MonotonicTime,
@@ -176,7 +176,7 @@ pub fn Tree.add_child(
 }
 
 // A cleanup scope runs in its owner's grace period.
-pub fn Tree.add_cleanup(
+internal fn Tree.add_cleanup(
   edit self,
   owner_id: ScopeId,
   wanted_deadline: MonotonicTime,
@@ -194,7 +194,7 @@ pub fn Tree.add_cleanup(
 
 // Moves a running scope's deadline as close to the one it wants as its parent allows, unless it's
 // later already.
-pub fn Tree.renew(edit self, id: ScopeId, wanted_deadline: MonotonicTime) {
+internal fn Tree.renew(edit self, id: ScopeId, wanted_deadline: MonotonicTime) {
   proved require @registry.is_running(id)
   claim @now == old @now and identical(@family, old @family)
   claim identical(@registry.events, old @registry.events)
