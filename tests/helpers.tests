@@ -1,9 +1,17 @@
-import deadlines { Cause, Change, Event, ScopeId, Scopes, State }
+import deadlines { Cancellation, Cause, Change, Event, ScopeId, Scopes, State }
 
 pub type Why = shutdown | client_left
 
 // The time that's `elapsed` after the start of a test.
 pub fn at(elapsed: Duration) -> MonotonicTime { MonotonicTime.distant_past() + 1000h + elapsed }
+
+pub fn timeout(origin: ScopeId, time: Duration) -> Cancellation<Why> {
+  Cancellation { cause: :deadline, origin, at: at(time) }
+}
+
+pub fn client_left(origin: ScopeId, time: Duration) -> Cancellation<Why> {
+  Cancellation { cause: :requested(:client_left), origin, at: at(time) }
+}
 
 // The cancellations among some events, with their causes.
 pub fn causes(events: [Event<Why>]) -> List<(ScopeId, Cause<Why>)> {

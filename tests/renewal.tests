@@ -1,5 +1,5 @@
-import deadlines { Cancellation, ScopeId, Scopes, Share }
-import ./helpers { Why, at, causes, poll, status }
+import deadlines { ScopeId, Scopes, Share }
+import ./helpers { Why, at, causes, client_left, poll, status, timeout }
 
 // Returns the tree, Request and its child Download.
 fn downloading() -> (Scopes<Why>, ScopeId, ScopeId) {
@@ -7,14 +7,6 @@ fn downloading() -> (Scopes<Why>, ScopeId, ScopeId) {
   request = scopes.open(at(60s), at(0s), grace: 5s)
   download = scopes.open_child(request, :after(10s), at(0s), grace: 2s)
   (scopes, request, download)
-}
-
-fn timeout(origin: ScopeId, time: Duration) -> Cancellation<Why> {
-  Cancellation { cause: :deadline, origin, at: at(time) }
-}
-
-fn client_left(origin: ScopeId, time: Duration) -> Cancellation<Why> {
-  Cancellation { cause: :requested(:client_left), origin, at: at(time) }
 }
 
 test "a download goes on while data keeps coming" {

@@ -1,0 +1,43 @@
+// Children that are opened in a parent that has already been cancelled.
+import deadlines { ScopeId, Scopes }
+import ./helpers { Why, at, client_left, poll, timeout }
+
+// Returns the tree, and a request that was cancelled at 5 with 10 s of grace.
+fn cancelled_request() -> (Scopes<Why>, ScopeId) {
+  var scopes = Scopes<Why>.new()
+  request = scopes.open(at(60s), at(0s), grace: 10s)
+  scopes.cancel(request, :client_left, at(5s))
+  _ = scopes.poll(at(5s))
+  (scopes, request)
+}
+
+test "a job that had expired before its parent was cancelled has timed out" {
+  var (scopes, request) = cancelled_request()
+  job = scopes.open_child(request, :at(at(2s)), at(6s), grace: 2s)
+  expect poll(edit scopes, 6s) == [(job, :cancelled(timeout(job, 2s)), 4s), (job, :overran, 4s)]
+  expect scopes.finish(job, at(6s)) == :overran(timeout(job, 2s))
+}
+
+test "only a deadline that's strictly before the parent's cancellation is the child's reason" {
+  var (scopes, request) = cancelled_request()
+  early = scopes.open_child(request, :at(at(2s)), at(6s), grace: 20s)
+  tie = scopes.open_child(request, :at(at(5s)), at(6s), grace: 2s)
+  late = scopes.open_child(request, :after(30s), at(6s), grace: 2s)
+  step = scopes.open_child(early, :inherit, at(6s), grace: 6s)
+  expect poll(edit scopes, 6s) == [
+    (early, :cancelled(timeout(early, 2s)), 15s),
+    (tie, :cancelled(client_left(request, 5s)), 7s),
+    (late, :cancelled(client_left(request, 5s)), 7s),
+    (step, :cancelled(timeout(early, 2s)), 8s),
+  ]
+}
+
+test "a child of a parent that timed out is the origin only of an earlier deadline" {
+  var scopes = Scopes<Why>.new()
+  request = scopes.open(at(5s), at(0s), grace: 10s)
+  _ = scopes.poll(at(5s))
+  early = scopes.open_child(request, :at(at(4s)), at(6s), grace: 3s)
+  same = scopes.open_child(request, :inherit, at(6s), grace: 3s)
+  expect poll(edit scopes, 6s)
+    == [(early, :cancelled(timeout(early, 4s)), 7s), (same, :cancelled(timeout(request, 5s)), 8s)]
+}
