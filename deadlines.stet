@@ -99,6 +99,9 @@ NotCleaningUp is Shown {
 
 // Holds the scopes that have been opened and not yet finished.
 pub type Scopes<Reason: Owned + Copy> { tree: Tree<Reason> }
+  // A scope's grace period never ends before the cancellation that it's told of.
+  claim @tree.dates_cancellations_in_time()
+
   // A scope's first report stands, and a finished scope gets no more.
   claim every pub method { @tree.registry.keeps_reports_of(old @tree.registry) }
 
@@ -377,7 +380,10 @@ pub fn Scopes.cancel(edit self, id: ScopeId, take reason: Reason, now: Monotonic
   claim if not (old @tree).runs_at(id, now) { identical(@tree, advanced(old @tree, now)) }
 
   @tree.advance(now)
-  @tree.cancel(id, Cancellation { cause: :requested(reason), origin: id, at: @tree.now })
+  spec before = @tree
+  cancellation = Cancellation { cause: :requested(reason), origin: id, at: @tree.now }
+  @tree.cancel(id, cancellation)
+  proof tree.cancelling_now_is_in_time(before, @tree, cancellation)
 }
 
 // Says that a scope's work has ended, and discards the scope. Its children, its cleanup scopes and
@@ -398,6 +404,7 @@ pub fn Scopes.finish(edit self, id: ScopeId, now: MonotonicTime) -> Outcome<Reas
     some(:in_time) => @tree.registry.reports(id).size == 0
     some(:cleaned_up(why)) | some(:overran(why)) => @tree.registry.has_reported(id, why)
       and @tree.registry.last_reported_end(id) == (old @tree.registry).scopes[id].grace_end
+      and why.at <= (old @tree.registry).scopes[id].grace_end
     none => true
   }
 
@@ -438,18 +445,20 @@ pub fn Scopes.finish(edit self, id: ScopeId, now: MonotonicTime) -> Outcome<Reas
   }
 
   @tree.advance(now)
-  spec before = @tree.registry
+  spec before = @tree
   finished = @tree.finish(id)
-  proof tree.timeouts_stay_reported(old @tree, before, @tree.registry)
+  proof tree.timeouts_stay_reported(old @tree, before.registry, @tree.registry)
 
   // The scopes that were left behind hold this cancellation, so it's the one that they reported.
   spec left_behind = Cancellation<Reason> { cause: :parent_finished, origin: id, at: @tree.now }
   prove every other, scope in @tree.registry.scopes {
-    if before.is_running(other) and scope.state is not :running {
+    if before.registry.is_running(other) and scope.state is not :running {
       identical(scope.cancellation(), some(left_behind))
         and @tree.registry.has_reported(other, left_behind)
     }
   }
+
+  proof tree.cancelling_now_is_in_time(before, @tree, left_behind)
 
   scope = try finished
   match scope.state {

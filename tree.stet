@@ -66,6 +66,9 @@ pub fn Tree.advance(edit self, now: MonotonicTime) {
 
   claim (@registry.events.size > old @registry.events.size)
     == (old @registry).has_change_due_by(@now)
+  claim if (old self).dates_cancellations_in_time() { @dates_cancellations_in_time() } by {
+    timeouts_are_in_time(old self, self)
+  }
 
   @now = max(@now, now)
 
@@ -762,6 +765,13 @@ pub fn Tree.take_events(edit self) -> List<Event<Reason>> {
   claim identical(@registry.polled, old @registry.polled + result) and @registry.events.is_empty()
 
   @registry.take_events()
+}
+
+// Whether no scope's cancellation is dated after its grace period ends, or in the future.
+pub spec fn Tree.dates_cancellations_in_time(self) -> Bool {
+  every _, scope in @registry.scopes {
+    if scope.cancellation() is some(why) { why.at <= scope.grace_end and why.at <= @now }
+  }
 }
 
 // Whether each grace period ends when it did before, unless the scope's own cancellation or its

@@ -279,3 +279,58 @@ proof fn timeouts_add_up<Reason: Owned + Copy>(
     if second.is_timeout_reported(id, third) { first.is_timeout_reported(id, third) }
   }
 }
+
+// A running scope's grace period never ends before its deadline.
+proof fn grace_follows_deadline<Reason: Owned + Copy>(tree: Tree<Reason>, id: ScopeId) {
+  decreases id.number - Int.min_value()
+  claim if tree.registry.is_running(id) {
+    tree.registry.scopes[id].deadline <= tree.registry.scopes[id].grace_end
+  }
+
+  if tree.family.parents.get(id) is some(parent) { grace_follows_deadline(tree, parent) }
+}
+
+// A timeout is dated at the deadline, and so no later than the grace end.
+proof fn timeouts_are_in_time<Reason: Owned + Copy>(before: Tree<Reason>, after: Tree<Reason>) {
+  require before.dates_cancellations_in_time() and after.now >= before.now
+  require after.registry.has_scopes_of(before.registry)
+  require after.registry.keeps_limits_of(before.registry)
+  require after.registry.keeps_reports_of(before.registry)
+  require every id, scope in before.registry.scopes {
+    if scope.state is :running and not after.registry.is_running(id) {
+      scope.deadline <= after.now and before.is_timeout_reported(id, after.registry)
+    }
+  }
+
+  claim after.dates_cancellations_in_time()
+
+  prove every id, scope in after.registry.scopes {
+    if scope.cancellation() is some(why) { why.at <= scope.grace_end and why.at <= after.now }
+  } by {
+    grace_follows_deadline(before, id)
+  }
+}
+
+// Once the deadlines are applied, a cancellation that's dated now comes before every grace end that
+// it sets.
+pub proof fn cancelling_now_is_in_time<Reason: Owned + Copy>(
+  before: Tree<Reason>,
+  after: Tree<Reason>,
+  cancellation: Cancellation<Reason>,
+) {
+  require before.dates_cancellations_in_time()
+  require cancellation.at == before.now and after.now == before.now
+  require every _, scope in before.registry.scopes {
+    if scope.state is :running { scope.deadline > before.now }
+  }
+
+  require after.registry.only_cancelled_with(cancellation, before.registry)
+  require after.registry.spares_time_until(before.now, before.registry)
+  claim after.dates_cancellations_in_time()
+
+  prove every id, scope in after.registry.scopes {
+    if scope.cancellation() is some(why) { why.at <= scope.grace_end and why.at <= after.now }
+  } by {
+    grace_follows_deadline(before, id)
+  }
+}
