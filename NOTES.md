@@ -33,11 +33,12 @@ children hold within each family.
 17. Renewing a scope changes no other scope's deadline.
 18. Memory doesn't grow with the number of renewals.
 19. A program that imports the package as documented can be released.
+20. A scope's grace period never ends before the cancellation that it's told of.
 
 ## Other rules that a user would notice
 - Finishing a parent cancels its running children, with the cause `:parent_finished`.
 - Reaching a deadline or a grace end exactly is late.
-- Grace counts from the cancellation, or from the deadline if that's earlier.
+- Grace counts from the time in the scope's cancellation, which for a timeout is its deadline.
 - An id from another tree isn't detected. The README has to warn of that.
 - The children of a parent that finishes in time get their own grace, up to the latest that the
   parent's could have ended.

@@ -62,9 +62,10 @@ a manoeuvre and parks in steps. Run one with `stet run examples/robot.stet`.
 - **Grace periods** start at the cancellation, and are 0 unless you give one. A parent's covers its
   children's, so give the parent enough. If cancelling an ancestor leaves less time to a scope
   that's already cleaning up, that scope gets a `:grace_shortened` event.
-- **A child of a cancelled scope** is cancelled from the start, and its grace period counts from its
-  parent's cancellation, so it may have overrun by the time it's opened. For cleanup, use
-  `open_cleanup`.
+- **A child of a cancelled scope** is cancelled from the start. If its deadline is strictly before
+  its parent's cancellation, it timed out at that deadline. Otherwise it shares that cancellation.
+  Its grace period counts from then, so it may have overrun by the time it's opened. For cleanup,
+  use `open_cleanup`.
 - **Overrun cleanup.** A cancelled scope that hasn't finished when its grace period ends gets one
   `:overran` event, and its state becomes `:overrun`. With no grace period, that happens at once.
 - **Ids and discarding.** Finishing a scope discards it, and nothing else does. Its id is never used
@@ -146,10 +147,12 @@ once it's cancelled or finished, whether or not you've stopped its work.
 - A timeout is dated at the deadline, and its origin is the outermost ancestor that shares that
   deadline, or else the scope itself.
 - A scope that's cancelled by `cancel` or `finish` gets that call's cause and time, and its origin is
-  the scope that the call named. A child that's opened in a cancelled parent gets the parent's cause,
-  time and origin.
+  the scope that the call named.
+- A child that's opened in a cancelled parent, with a deadline strictly before that cancellation, has
+  timed out at its deadline, and is its own origin. Any other gets the parent's cause, time and origin.
 
 **Grace periods**
+- A scope's grace period never ends before the cancellation that it's told of.
 - A child's grace period never ends after its parent's does. If the parent finishes in time, its
   grace period counts from its deadline, so its children may still be cleaning up long after it
   finished.

@@ -185,7 +185,7 @@ pub fn Scopes.open(
 }
 
 // Opens a scope inside another. If the parent is already cancelled, so is the child, and the next
-// poll reports it.
+// poll reports it. It has timed out if its deadline is before the parent's cancellation.
 pub fn Scopes.open_child(
   edit self,
   parent: ScopeId,
@@ -214,8 +214,12 @@ pub fn Scopes.open_child(
     )
   }
 
+  // In a cancelled parent, it gets the first reason that applied.
   claim if succeeds and @tree.registry.scopes[parent].cancellation() is some(why) {
-    @tree.registry.has_reported(parent, why) and @tree.registry.has_reported(result, why)
+    deadline = @tree.registry.scopes[result].deadline
+    timeout = Cancellation<Reason> { cause: :deadline, origin: result, at: deadline }
+    @tree.registry.has_reported(parent, why)
+      and @tree.registry.has_reported(result, if deadline < why.at { timeout } else { why })
   }
 
   // It gets all the grace that it asks for, unless its parent's ends sooner.

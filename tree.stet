@@ -157,7 +157,8 @@ pub fn Tree.add_root(edit self, deadline: MonotonicTime, grace: Grace) -> ScopeI
   @registry.add(deadline, grace, MonotonicTime.distant_future(), cleanup_depth: 0)
 }
 
-// The child of a cancelled scope is cancelled from the start, along with its parent.
+// The child of a cancelled scope is cancelled from the start, by whichever came first of its own
+// deadline and its parent's cancellation.
 internal fn Tree.add_child(
   edit self,
   parent_id: ScopeId,
@@ -165,12 +166,34 @@ internal fn Tree.add_child(
   grace: Grace,
 ) -> ScopeId {
   proved require @registry.scopes.has(parent_id)
+  claim @now == old @now and @registry.keeps_others(old @registry, result)
+  claim if (old self).dates_cancellations_in_time() { @dates_cancellations_in_time() }
+  claim match (old @registry).scopes[parent_id].cancellation() {
+    none => @registry.is_running(result)
+    some(why) => @registry.scopes.get(result) is some(child)
+      and identical(
+        child.cancellation(),
+        some(
+          if child.deadline < why.at {
+            Cancellation<Reason> { cause: :deadline, origin: result, at: child.deadline }
+          } else {
+            why
+          }
+        ),
+      )
+  }
 
   parent = @registry.scopes[parent_id]
   deadline = min(wanted_deadline, parent.deadline)
   id = @registry.add(deadline, grace, parent.grace_end, parent.cleanup_depth)
   @family.link(id, parent_id)
-  if parent.cancellation() is some(cancellation) {
+  if parent.cancellation() is some(inherited) {
+    cancellation = if deadline < inherited.at {
+      Cancellation<Reason> { cause: :deadline, origin: id, at: deadline }
+    } else {
+      inherited
+    }
+
     _ = @registry.cancel(id, cancellation, parent.grace_end)
   }
 

@@ -168,7 +168,13 @@ fn Model.open_child(edit self, id: ScopeId, index: Int, want: Want, clock: Int, 
   deadline = @deadline(want, clock, parent.deadline)
   grace_end = min(deadline + grace, parent.grace_end)
   @jobs.push(Job { id, parent: index, deadline, grace, grace_end })
-  if parent.stop is some(stop) { @stop(index, stop) }
+  stop = parent.stop else return
+  child = @jobs.size - 1
+  if deadline < stop.tick {
+    @stop(child, Stop { cause: :deadline, origin: child, tick: deadline })
+  }
+
+  @stop(index, stop)
 }
 
 fn Model.open_cleanup(edit self, id: ScopeId, owner: Int, want: Want, clock: Int, grace: Int) {
