@@ -1,10 +1,7 @@
 # Notes
 
 ## Open questions about the spec
-- **May a renewal pass the parent's deadline, or the owner's grace end?** The heartbeat ticket says
-  that the deadline "becomes the time plus the duration", and gives no limit. Where that would break
-  rule 1 or 13, the rule is kept: the renewal stops at that limit, and returns it. So a download in a
-  60 s request still times out at 60 s, however much data arrives, unless the request is renewed too.
+None.
 
 ## Rules that must always hold
 A cleanup scope heads a family of its own, and isn't its owner's child or descendant. The rules on
