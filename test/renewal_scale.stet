@@ -7,10 +7,12 @@ type Reason = shutdown
 
 data WrongDeadline { scope: ScopeId, expected: Duration }
 data WrongGraceEnd { scope: ScopeId, expected: Duration }
+data UnexpectedEvent { scope: ScopeId }
 
 const start = MonotonicTime.distant_past()
 const heartbeats = 1_000_000
 const size = 100_000
+const batch_size = 10_000
 
 // A run takes under a second. One whose work grows with the square of the size takes minutes.
 const cpu_limit = 10s
@@ -18,14 +20,23 @@ const cpu_limit = 10s
 // Renewals that kept even 4 bytes each wouldn't fit.
 const heartbeat_memory = 1 << 20
 
+// Renews a scope that has room for the whole duration.
+fn expect_renewal(edit scopes: Scopes<Reason>, scope: ScopeId, duration: Duration, time: Duration) {
+  expected = time + duration
+  if scopes.renew(scope, duration, start + time) != start + expected {
+    fail WrongDeadline { scope, expected }
+  }
+}
+
+fn expect_grace_end(edit scopes: Scopes<Reason>, scope: ScopeId, expected: Duration) {
+  if scopes.status(scope, start)?.grace_end != start + expected {
+    fail WrongGraceEnd { scope, expected }
+  }
+}
+
 // Data arrives every millisecond, and nothing polls.
 fn keep_alive(edit scopes: Scopes<Reason>, scope: ScopeId) {
-  for i in 1..=heartbeats {
-    expected = i * 1ms + 10s
-    if scopes.renew(scope, 10s, start + i * 1ms) != start + expected {
-      fail WrongDeadline { scope, expected }
-    }
-  }
+  for i in 1..=heartbeats { expect_renewal(edit scopes, scope, 10s, i * 1ms) }
 }
 
 // The download has this many ancestors.
@@ -59,13 +70,30 @@ fn download_with_descendants() {
   }
 
   for i in 1..=heartbeats { _ = scopes.renew(root, 1h + i * 1s, start) }
+  for scope in chain[1..] { expect_grace_end(edit scopes, scope, 1h + 3s) }
+}
 
-  expected = 1h + 3s
-  for scope in chain[1..] {
-    if scopes.status(scope, start)?.grace_end != start + expected {
-      fail WrongGraceEnd { scope, expected }
-    }
+// A batch is renewed every 10 µs, and then the next of its downloads in turn.
+fn busy_batch() {
+  var scopes = Scopes<Reason>.new()
+  batch = scopes.open(start + 60s, start)
+  downloads = List.filled_by(batch_size, _ => scopes.open_child(batch, :after(10s), start))
+  for i in 1..=heartbeats {
+    expect_renewal(edit scopes, batch, 60s, i * 10us)
+    expect_renewal(edit scopes, downloads[(i - 1) % batch_size], 10s, i * 10us)
   }
+
+  if scopes.poll(start + 10s).first() is some(event) { fail UnexpectedEvent { scope: event.scope } }
+}
+
+// The downloads were denied some grace, but have been cancelled and so can't gain any.
+fn batch_of_cancelled() {
+  var scopes = Scopes<Reason>.new()
+  batch = scopes.open(start + 60s, start)
+  downloads = List.filled_by(batch_size, _ => scopes.open_child(batch, :after(10s), start, 100s))
+  for id in downloads { scopes.cancel(id, :shutdown, start) }
+  for i in 1..=heartbeats { expect_renewal(edit scopes, batch, 60s, i * 10us) }
+  for id in downloads { expect_grace_end(edit scopes, id, 60s) }
 }
 
 fn timed<E: Copy>(name: Str, limits: tasks.Limits, run: fn() fails E) {
@@ -80,4 +108,6 @@ fn main() {
   timed("many ancestors", limits, () => download(size))
   timed("many leftovers", limits, () => download_with_leftovers())
   timed("many descendants", limits, () => download_with_descendants())
+  timed("a busy batch", limits, () => busy_batch())
+  timed("a batch of cancelled children", limits, () => batch_of_cancelled())
 }

@@ -139,3 +139,27 @@ test "a renewal that reaches past either end of time doesn't wrap around" {
   expect scopes.next_poll() is none
   expect causes(scopes.poll(MonotonicTime.distant_future() - 1us)).is_empty()
 }
+
+test "a child gains grace from each renewal of its parent until it has all that it asked for" {
+  var scopes = Scopes<Why>.new()
+  batch = scopes.open(at(60s), at(0s))
+  plain = scopes.open_child(batch, :after(10s), at(0s))
+  short = scopes.open_child(batch, :inherit, at(0s), grace: 4s)
+  gone = scopes.open_child(batch, :after(10s), at(0s), grace: 100s)
+  scopes.cancel(gone, :client_left, at(1s))
+  _ = scopes.poll(at(1s))
+
+  _ = scopes.renew(batch, 60s, at(2s))
+  expect status(edit scopes, short, 2s) == (:running, 60s, 62s)
+  _ = scopes.renew(batch, 60s, at(5s))
+  expect status(edit scopes, short, 5s) == (:running, 60s, 64s)
+  expect status(edit scopes, plain, 5s) == (:running, 10s, 10s)
+  expect status(edit scopes, gone, 5s) == (:cleaning_up(client_left(gone, 1s)), 10s, 60s)
+
+  // Its own renewal leaves it short again.
+  expect scopes.renew(short, 100s, at(6s)) == at(65s)
+  expect status(edit scopes, short, 6s) == (:running, 65s, 65s)
+  _ = scopes.renew(batch, 60s, at(7s))
+  expect status(edit scopes, short, 7s) == (:running, 65s, 67s)
+  expect poll(edit scopes, 7s).is_empty()
+}
