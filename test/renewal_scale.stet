@@ -96,6 +96,64 @@ fn batch_of_cancelled() {
   for id in downloads { expect_grace_end(edit scopes, id, 60s) }
 }
 
+// Each way that a child can come to have nothing to gain from a renewal, and its grace end then.
+table Bystander     | grace_end: Duration? {
+  never_short       | 31s
+  topped_up         | 60s + 1ms
+  renewed_then_full | 60s + 1ms
+  cancelled         | 60s
+  timed_out         | 60s
+  left_behind       | 60s
+  finished          | none
+}
+
+// The parent's deadline and grace end are both 60 s.
+fn open_bystander(edit scopes: Scopes<Reason>, parent: ScopeId, kind: Bystander) -> ScopeId {
+  id = match kind {
+    :never_short => scopes.open_child(parent, :after(30s), start, grace: 1s)
+    :topped_up => scopes.open_child(parent, :inherit, start, grace: 1ms)
+    :renewed_then_full => scopes.open_child(parent, :after(30s), start, grace: 1ms)
+    :timed_out => scopes.open_child(parent, :after(1ms), start, grace: 1h)
+    :cancelled | :left_behind | :finished => scopes.open_child(parent, :inherit, start, grace: 1h)
+  }
+
+  match kind {
+    :never_short | :topped_up | :timed_out => {}
+    :renewed_then_full => expect_renewal(edit scopes, id, 60s, 0s)
+    :cancelled => scopes.cancel(id, :shutdown, start)
+    :finished => _ = scopes.finish(id, start)
+    :left_behind => {
+      orphan = scopes.open_child(id, :inherit, start, grace: 1h)
+      _ = scopes.finish(id, start)
+      return orphan
+    }
+  }
+
+  id
+}
+
+// Both the renewed scope and a child that gains from every renewal have a batch of bystanders.
+fn batch_of(kind: Bystander, is_cleanup: Bool) {
+  var scopes = Scopes<Reason>.new()
+  var batch = scopes.open(start + 60s, start, grace: if is_cleanup { 1h } else { 0s })
+  if is_cleanup {
+    scopes.cancel(batch, :shutdown, start)
+    batch = scopes.open_cleanup(batch, :after(60s), start)
+  }
+
+  gainer = scopes.open_child(batch, :inherit, start, grace: 1h)
+  var bystanders = List<ScopeId>()
+  for parent in [batch, gainer] {
+    for _ in 0..batch_size { bystanders.push(open_bystander(edit scopes, parent, kind)) }
+  }
+
+  for i in 1..=100_000 { expect_renewal(edit scopes, batch, 60s, i * 10us) }
+  expect_grace_end(edit scopes, gainer, 61s)
+  if kind.grace_end is some(expected) {
+    for id in bystanders { expect_grace_end(edit scopes, id, expected) }
+  }
+}
+
 fn timed<E: Copy>(name: Str, limits: tasks.Limits, run: fn() fails E) {
   began = Clock.monotonic()
   tasks.isolated(limits, () => run())
@@ -110,4 +168,8 @@ fn main() {
   timed("many descendants", limits, () => download_with_descendants())
   timed("a busy batch", limits, () => busy_batch())
   timed("a batch of cancelled children", limits, () => batch_of_cancelled())
+  for kind in Bystander.all {
+    timed("bystanders, {kind.name}", limits, () => batch_of(kind, is_cleanup: false))
+    timed("bystanders in cleanup, {kind.name}", limits, () => batch_of(kind, is_cleanup: true))
+  }
 }
