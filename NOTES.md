@@ -31,6 +31,7 @@ children hold within each family.
 18. Memory doesn't grow with the number of renewals.
 19. A program that imports the package as documented can be released.
 20. A scope's grace period never ends before the cancellation that it's told of.
+21. Children that a renewal leaves unchanged don't slow it down.
 
 ## Other rules that a user would notice
 - Finishing a parent cancels its running children, with the cause `:parent_finished`.

@@ -75,9 +75,9 @@ a manoeuvre and parks in steps. Run one with `stet run examples/robot.stet`.
   that's too far ahead can't be taken back. Never pass `distant_future()` as `now`.
 
 Averaged over many calls, a call costs about log n for each scope that it changes, and for each
-unfinished child or cleanup scope that was opened in one of those. A tree may be any depth, and its
-scopes may finish in any order. Opening, timing out and finishing a million scopes takes a few
-seconds, and about 350 MB if all are open at once.
+unfinished child or cleanup scope that was opened in one of those. A renewal only pays for the scopes
+that it changes. A tree may be any depth, and its scopes may finish in any order. Opening, timing out
+and finishing a million scopes takes a few seconds, and about 350 MB if all are open at once.
 
 ## Heartbeats
 To time out after 10 s of silence, renew a scope whenever data arrives. It keeps its id and its
@@ -100,8 +100,8 @@ if scopes.renew(download, 10s, now) is none { return }  // It has already stoppe
   old grace end denied them, as far as the new one allows. A cancelled scope keeps its grace end.
 - **A renewal makes no event,** but `status`, `time_left` and `next_poll` show it at once.
 
-Renew as often as you like. A million renewals of a scope with no children take about 0.1 s, and
-memory doesn't grow with them. A renewal that moves a scope's grace end also visits its children.
+Renew as often as you like. A million renewals take about 0.1 s, and memory doesn't grow with them.
+Children add to that time only when they gain grace, however many there are.
 
 ## Cleanup scopes
 Cleanup that needs time limits of its own opens a *cleanup scope* for the cancelled scope, which is
@@ -221,7 +221,7 @@ that panics where it's made.
   none of the package's claims to prove (test/importing.sh).
 - Speed. Trees of a million scopes (test/scale.stet), smaller ones of many shapes
   (test/shapes.stet), 100,000 cleanup scopes (test/cleanup_scale.stet) and a million renewals
-  (test/renewal_scale.stet) have to get through within a generous limit on CPU time. The renewals
-  of a scope with no children also have a limit of 1 MB on memory. The figures above for time and
-  memory were measured.
+  (test/renewal_scale.stet) have to get through within a generous limit on CPU time. So do renewals
+  above 10,000 children of each kind that can't gain grace. The renewals of a scope with no children
+  also have a limit of 1 MB on memory. The figures above for time and memory were measured.
 - What the examples print, the id in a failure, and the text of an id or a failure.

@@ -1,5 +1,5 @@
-// The unfinished scopes, with their timers and the events that are waiting to be polled. Every
-// change to a scope goes through here, so that those three can't disagree.
+// The unfinished scopes, with their timers, those that are short of grace, and the events that are
+// waiting to be polled. Every change to a scope goes through here, so that those can't disagree.
 
 import sorted { SortedMap }
 import ./deadlines { Cancellation, Change, Event, Grace, ScopeId, State }
@@ -7,7 +7,8 @@ import ./deadlines { Cancellation, Change, Event, Grace, ScopeId, State }
 // While a scope is running, `grace_end` is the latest that its grace period could end without a
 // renewal.
 pub data Scope<Reason: Owned + Copy> {
-  cleanup_depth: Int,  // How many cleanup scopes it was opened within, counting itself.
+  opened_in: ScopeId?,  // Its first parent, which it keeps for as long as it's running.
+  cleanup_depth: Int,   // How many cleanup scopes it was opened within, counting itself.
   deadline: MonotonicTime,
   grace: Grace,
   grace_end: MonotonicTime,
@@ -21,6 +22,12 @@ pub fn Scope.due(self) -> MonotonicTime? {
     :cleaning_up(_) => @grace_end
     :overrun(_) => none
   }
+}
+
+// The parent whose grace end denies this scope some of its grace, if it's running. No other scope
+// can gain from a renewal above it.
+pub fn Scope.held_back_by(self) -> ScopeId? {
+  if @state is :running and @grace_end < @deadline + @grace { @opened_in } else { none }
 }
 
 pub fn Scope.cancellation(self) -> Cancellation<Reason>? {
@@ -48,6 +55,7 @@ pub type Registry<Reason: Owned + Copy> {
   pub readonly scopes: Map<ScopeId, Scope<Reason>>,
   pub readonly events: List<Event<Reason>>,
   timers: SortedMap<(MonotonicTime, ScopeId), ()>,
+  held_back: SortedMap<(ScopeId, ScopeId), ()>,  // Each key is a parent and then its child.
   next_number: Int,
   pub readonly polled: ProofOnly<List<Event<Reason>>>,  // Every event that has been taken.
 }
@@ -90,6 +98,15 @@ pub type Registry<Reason: Owned + Copy> {
     @scopes.has(timer.key.1) and @scopes[timer.key.1].due() == timer.key.0
   }
 
+  // The same goes for the scopes that are held back.
+  claim @held_back.is_valid()
+  claim every id, scope in @scopes {
+    if scope.held_back_by() is some(parent) { @held_back.has((parent, id)) }
+  }
+  claim every entry in @held_back.entries() {
+    @scopes.has(entry.key.1) and @scopes[entry.key.1].held_back_by() == entry.key.0
+  }
+
 pub fn Registry.new() -> Registry<Reason> {
   claim result.scopes.is_empty() and result.polled.size == 0 and result.events.is_empty()
 
@@ -97,6 +114,7 @@ pub fn Registry.new() -> Registry<Reason> {
     scopes: Map(),
     events: [],
     timers: SortedMap.new(),
+    held_back: SortedMap.new(),
     next_number: 1,
     polled: proof_only([]),
   }
@@ -119,12 +137,25 @@ pub fn Registry.first_timer(self) -> (MonotonicTime, ScopeId)? {
   @timers.first()?.key
 }
 
+// A scope's running children that have less grace than they asked for. No others are visited.
+pub fn Registry.children_held_back_by(self, parent: ScopeId) -> List<ScopeId> {
+  claim every id in result { @scopes.has(id) and @scopes[id].held_back_by() == parent }
+  claim every id, scope in @scopes {
+    if scope.held_back_by() == parent { result.has(id) }
+  }
+
+  first = (parent, ScopeId { number: Int.min_value() })
+  last = (parent, ScopeId { number: Int.max_value() })
+  @held_back.iter().at_least(first).at_most(last).map((key, _) => key.1)
+}
+
 // Adds a running scope, whose grace period will end no later than `grace_limit`.
 internal fn Registry.add(
   edit self,
   deadline: MonotonicTime,
   grace: Grace,
   grace_limit: MonotonicTime,
+  opened_in: ScopeId?,
   cleanup_depth: Int,
 ) -> ScopeId {
   proved require 0 <= cleanup_depth <= @next_number
@@ -132,12 +163,14 @@ internal fn Registry.add(
   claim @is_running(result) and @scopes[result].deadline == deadline
   claim @scopes[result].grace == grace and @scopes[result].cleanup_depth == cleanup_depth
   claim @scopes[result].grace_end == min(deadline + grace, grace_limit)
+  claim @scopes[result].opened_in == opened_in
   claim @keeps_others(old self, result)
   claim @follows(old self) and not (old self).has_finished(result)
 
   id = ScopeId { number: @next_number }
   @next_number += 1
-  @scopes[id] = Scope {
+  scope = Scope<Reason> {
+    opened_in,
     cleanup_depth,
     deadline,
     grace,
@@ -145,7 +178,9 @@ internal fn Registry.add(
     state: :running,
   }
 
-  _ = @timers.put((deadline, id), ())
+  move_entry(edit @timers, id, none, scope.due())
+  move_entry(edit @held_back, id, none, scope.held_back_by())
+  @scopes[id] = scope
   id
 }
 
@@ -168,6 +203,7 @@ internal fn Registry.cancel(
   )
   claim @scopes[id].deadline == before.deadline and @scopes[id].grace == before.grace
   claim @scopes[id].cleanup_depth == before.cleanup_depth
+  claim @scopes[id].opened_in == before.opened_in
   claim @scopes[id].grace_end
     == min(min(before.grace_end, grace_limit), @scopes[id].full_grace_end())
   claim if result { @events.size > old @events.size }
@@ -227,23 +263,42 @@ internal fn Registry.shorten(
   if scope.state is not :running and grace_limit < scope.grace_end {
     @update(id, shortened, :grace_shortened)
   } else {
-    move_timer(edit @timers, id, scope.due(), shortened.due())
+    move_entry(edit @timers, id, scope.due(), shortened.due())
+    move_entry(edit @held_back, id, scope.held_back_by(), shortened.held_back_by())
     @scopes[id] = shortened
   }
 
   true
 }
 
-// Moves a running scope's deadline later. Its grace end stays until `restore_grace`.
-internal fn Registry.postpone(edit self, id: ScopeId, deadline: MonotonicTime) {
+// Moves a running scope's deadline later, and its grace end with it, up to `grace_limit`. Returns
+// whether the grace end moved.
+internal fn Registry.postpone(
+  edit self,
+  id: ScopeId,
+  deadline: MonotonicTime,
+  grace_limit: MonotonicTime,
+) -> Bool {
   proved require @is_running(id) and deadline >= @scopes[id].deadline
+  spec before = old @scopes[id]
+
   claim @scopes.has(id) and @keeps_others(old self, id)
-  claim identical(@scopes[id], Scope { ..old @scopes[id], deadline })
+  claim identical(@scopes[id], Scope {
+    ..before,
+    deadline,
+    grace_end: min(deadline + before.grace, grace_limit),
+  })
+
+  claim result == (@scopes[id].grace_end > before.grace_end)
   claim @follows(old self) and identical(@events, old @events)
 
   edit scope = @scopes[id]
-  move_timer(edit @timers, id, scope.deadline, deadline)
-  scope.deadline = deadline
+  postponed = Scope { ..scope, deadline, grace_end: min(deadline + scope.grace, grace_limit) }
+  has_gained = postponed.grace_end > scope.grace_end
+  move_entry(edit @timers, id, scope.due(), postponed.due())
+  move_entry(edit @held_back, id, scope.held_back_by(), postponed.held_back_by())
+  scope = postponed
+  has_gained
 }
 
 // Gives a running scope all of its grace, up to `grace_limit`. Returns whether it gained any.
@@ -267,7 +322,9 @@ internal fn Registry.restore_grace(edit self, id: ScopeId, grace_limit: Monotoni
   grace_end = min(scope.deadline + scope.grace, grace_limit)
   if scope.state is not :running or grace_end <= scope.grace_end { return false }
 
+  held_back_by = scope.held_back_by()
   scope.grace_end = grace_end
+  move_entry(edit @held_back, id, held_back_by, scope.held_back_by())
   true
 }
 
@@ -290,7 +347,8 @@ pub fn Registry.remove(edit self, id: ScopeId) -> Scope<Reason>? {
   }
 
   scope = try @scopes.swap_remove(id)
-  if scope.due() is some(due) { _ = @timers.remove((due, id)) }
+  move_entry(edit @timers, id, scope.due(), none)
+  move_entry(edit @held_back, id, scope.held_back_by(), none)
   scope
 }
 
@@ -302,7 +360,7 @@ pub fn Registry.take_events(edit self) -> List<Event<Reason>> {
   replace(edit @events, [])
 }
 
-// Replaces a scope, moves its timer and reports the change.
+// Replaces a scope, moves its entries and reports the change.
 fn Registry.update(edit self, id: ScopeId, take scope: Scope<Reason>, take change: Change<Reason>) {
   proved require @scopes.has(id) and scope.state is not :running
   proved require scope.grace_end <= scope.full_grace_end()
@@ -328,19 +386,22 @@ fn Registry.update(edit self, id: ScopeId, take scope: Scope<Reason>, take chang
   claim @scopes.has(id) and identical(@scopes[id], old scope) and @keeps_others(old self, id)
 
   edit stored = @scopes[id]
-  move_timer(edit @timers, id, stored.due(), scope.due())
+  move_entry(edit @timers, id, stored.due(), scope.due())
+  move_entry(edit @held_back, id, stored.held_back_by(), none)
   @events.push(Event { scope: id, change, grace_end: scope.grace_end })
   stored = scope
 }
 
-fn move_timer(
-  edit timers: SortedMap<(MonotonicTime, ScopeId), ()>,
+// Moves a scope's entry in an index. A place of none means that it has no entry.
+fn move_entry<Place: Key + Ordered + Plain>(
+  edit index: SortedMap<(Place, ScopeId), ()>,
   id: ScopeId,
-  old_due: MonotonicTime?,
-  new_due: MonotonicTime?,
+  old_place: Place?,
+  new_place: Place?,
 ) {
-  if old_due is some(due) { _ = timers.remove((due, id)) }
-  if new_due is some(due) { _ = timers.put((due, id), ()) }
+  if old_place == new_place { return }
+  if old_place is some(place) { _ = index.remove((place, id)) }
+  if new_place is some(place) { _ = index.put((place, id), ()) }
 }
 
 // Whether every scope but one is as it was.
@@ -350,14 +411,16 @@ pub spec fn Registry.keeps_others(self, before: Registry<Reason>, changed: Scope
   }
 }
 
-// Whether no scope has come or gone, no grace or depth has changed, and no grace end is later. A
-// deadline can only have come forward, in a cleanup scope, and then no grace is left after it.
+// Whether no scope has come or gone, none has a new grace, depth or first parent, and no grace end
+// is later. A deadline can only have come forward, in a cleanup scope, and then no grace is left
+// after it.
 pub spec fn Registry.has_scopes_of(self, before: Registry<Reason>) -> Bool {
   (every id: ScopeId { @scopes.has(id) == before.scopes.has(id) }) and every id, scope in @scopes {
     (scope.deadline == before.scopes[id].deadline
         or (scope.cleanup_depth > 0
           and scope.grace_end <= scope.deadline < before.scopes[id].deadline))
       and scope.cleanup_depth == before.scopes[id].cleanup_depth
+      and scope.opened_in == before.scopes[id].opened_in
       and scope.grace == before.scopes[id].grace
       and scope.grace_end <= before.scopes[id].grace_end
   }

@@ -19,6 +19,7 @@ pub type Tree<Reason: Owned + Copy> {
     parent.number < child.number and @registry.scopes.has(child) and @registry.scopes.has(parent)
   }
   claim every child, parent in @family.parents { @registry.is_within(child, parent) }
+  claim runs_where_opened(@registry, @family)
 
   // A running scope has all of its grace period still to come, as far as its parent's allows.
   claim every id, scope in @registry.scopes {
@@ -154,7 +155,7 @@ fn Tree.time_out(edit self, id: ScopeId) {
 }
 
 pub fn Tree.add_root(edit self, deadline: MonotonicTime, grace: Grace) -> ScopeId {
-  @registry.add(deadline, grace, MonotonicTime.distant_future(), cleanup_depth: 0)
+  @registry.add(deadline, grace, MonotonicTime.distant_future(), opened_in: none, cleanup_depth: 0)
 }
 
 // The child of a cancelled scope is cancelled from the start, by whichever came first of its own
@@ -185,7 +186,7 @@ internal fn Tree.add_child(
 
   parent = @registry.scopes[parent_id]
   deadline = min(wanted_deadline, parent.deadline)
-  id = @registry.add(deadline, grace, parent.grace_end, parent.cleanup_depth)
+  id = @registry.add(deadline, grace, parent.grace_end, parent_id, parent.cleanup_depth)
   @family.link(id, parent_id)
   if parent.cancellation() is some(inherited) {
     cancellation = if deadline < inherited.at {
@@ -212,7 +213,7 @@ internal fn Tree.add_cleanup(
 
   owner = @registry.scopes[owner_id]
   deadline = min(wanted_deadline, owner.grace_end)
-  id = @registry.add(deadline, grace, owner.grace_end, owner.cleanup_depth + 1)
+  id = @registry.add(deadline, grace, owner.grace_end, owner_id, owner.cleanup_depth + 1)
   @family.link(id, owner_id)
   proof new_child_keeps_the_rules(old self, @registry, @family, id, owner_id)
   id
@@ -244,21 +245,23 @@ internal fn Tree.renew(edit self, id: ScopeId, wanted_deadline: MonotonicTime) {
   }
 
   scope = @registry.scopes[id]
-  deadline = match @family.parent_of(id) {
-    some(parent) => min(wanted_deadline, @registry.scopes[parent].deadline_limit(scope))
-    none => wanted_deadline
+  (deadline, grace_limit) = match @family.parent_of(id) {
+    some(parent_id) => {
+      parent = @registry.scopes[parent_id]
+      (min(wanted_deadline, parent.deadline_limit(scope)), parent.grace_end)
+    }
+    none => (wanted_deadline, MonotonicTime.distant_future())
   }
 
   if deadline <= scope.deadline { return }
 
   // No other scope is short of grace. Saying so makes the proof much quicker.
   prove every other, _ in @registry.scopes { has_full_grace(@registry, @family, other) }
-  @registry.postpone(id, deadline)
-  spread_grace(edit @registry, @family, id)
+  if @registry.postpone(id, deadline, grace_limit) { spread_grace(edit @registry, @family, id) }
 }
 
-// Gives a renewed scope and its running descendants the grace that there's now room for. The walk
-// stops at a scope that gains none, and needn't visit orphans, since they've been cancelled.
+// Gives a scope's running descendants the grace that its later grace end has made room for. The
+// walk only visits children that were held back by a scope that has gained, and so gain too.
 fn spread_grace<Reason: Owned + Copy>(
   edit registry: Registry<Reason>,
   family: Family,
@@ -269,9 +272,9 @@ fn spread_grace<Reason: Owned + Copy>(
     parent.number < child.number and registry.is_within(child, parent)
   }
 
-  proved require every id, _ in family.orphans.by_id { not registry.is_running(id) }
+  proved require runs_where_opened(registry, family)
   proved require every id, _ in registry.scopes {
-    id == top or has_full_grace(registry, family, id)
+    family.parents.get(id) == top or has_full_grace(registry, family, id)
   }
 
   claim registry.only_adds_grace_to(old registry) and registry.follows(old registry)
@@ -282,7 +285,7 @@ fn spread_grace<Reason: Owned + Copy>(
     family.is_under(id, top) or scope.grace_end == (old registry).scopes[id].grace_end
   }
 
-  var pending: List<ScopeId> = [top]
+  var pending = registry.children_held_back_by(top)
   while pending.pop() is some(id) {
     decreases (registry.headroom(), pending.size)
     invariant registry.only_adds_grace_to(old registry) and registry.follows(old registry)
@@ -301,13 +304,9 @@ fn spread_grace<Reason: Owned + Copy>(
 
     if not top_up_grace(edit registry, family, id) { continue }
 
-    // Only its running children can now be short of grace, and none of those is an orphan.
-    children = family.own_children_of(id)
-    prove every other, _ in family.orphans.by_id { not registry.is_running(other) }
-    prove every child, parent in family.parents {
-      if parent == id { children.has(child) or not registry.is_running(child) }
-    }
-
+    // Only its children can now be short of grace that there's room for.
+    children = registry.children_held_back_by(id)
+    prove runs_where_opened(registry, family)
     prove every other, _ in registry.scopes {
       pending.has(other) or children.has(other) or has_full_grace(registry, family, other)
     }
@@ -886,6 +885,16 @@ spec fn has_full_grace<Reason: Owned + Copy>(
     or scope.grace_end == scope.full_grace_end()
     or (family.parents.get(id) is some(parent)
       and registry.scopes.get(parent)?.grace_end == scope.grace_end)
+}
+
+// Whether each running scope still has the parent that it was opened in.
+spec fn runs_where_opened<Reason: Owned + Copy>(
+  registry: Registry<Reason>,
+  family: Family,
+) -> Bool {
+  every id, scope in registry.scopes {
+    if scope.state is :running { scope.opened_in == family.parents.get(id) }
+  }
 }
 
 // The latest deadline that the scope above this one allows it.

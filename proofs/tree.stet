@@ -39,6 +39,7 @@ proof fn new_child_keeps_the_rules<Reason: Owned + Copy>(
 
   require parent_id.number < id.number and registry.is_within(id, parent_id)
   require registry.scopes[id].state is not :overrun(_)
+    and registry.scopes[id].opened_in == parent_id
   require if registry.is_running(id) {
     registry.scopes[id].grace_end
       == min(registry.scopes[id].full_grace_end(), registry.scopes[parent_id].grace_end)
@@ -69,7 +70,7 @@ proof fn new_child_keeps_the_rules<Reason: Owned + Copy>(
     registry.is_over_by(other, orphan.latest_end)
   }
 
-  claim tracks_orphan_deadlines(family, registry)
+  claim tracks_orphan_deadlines(family, registry) and runs_where_opened(registry, family)
 
   // The other links don't involve the new scope. Saying so makes the proof much quicker.
   prove every child, parent in family.parents {

@@ -113,7 +113,7 @@ fn open_bystander(edit scopes: Scopes<Reason>, parent: ScopeId, kind: Bystander)
     :never_short => scopes.open_child(parent, :after(30s), start, grace: 1s)
     :topped_up => scopes.open_child(parent, :inherit, start, grace: 1ms)
     :renewed_then_full => scopes.open_child(parent, :after(30s), start, grace: 1ms)
-    :timed_out => scopes.open_child(parent, :after(1ms), start, grace: 1h)
+    :timed_out => scopes.open_child(parent, :after(1us), start, grace: 1h)
     :cancelled | :left_behind | :finished => scopes.open_child(parent, :inherit, start, grace: 1h)
   }
 
