@@ -388,6 +388,14 @@ pub fn Scopes.cancel(edit self, id: ScopeId, take reason: Reason, now: Monotonic
   cancellation = Cancellation { cause: :requested(reason), origin: id, at: @tree.now }
   @tree.cancel(id, cancellation)
   proof tree.cancelling_now_is_in_time(before, @tree, cancellation)
+
+  // The scopes that stopped hold this cancellation, so it's the one that they reported.
+  prove every other, scope in @tree.registry.scopes {
+    if before.registry.is_running(other) and scope.state is not :running {
+      identical(scope.cancellation(), some(cancellation))
+        and @tree.registry.has_reported(other, cancellation)
+    }
+  }
 }
 
 // Says that a scope's work has ended, and discards the scope. Its children, its cleanup scopes and

@@ -210,6 +210,9 @@ internal fn Tree.add_cleanup(
   grace: Grace,
 ) -> ScopeId {
   proved require @registry.scopes.has(owner_id)
+  claim @now == old @now and @registry.keeps_others(old @registry, result)
+  claim @registry.is_running(result)
+  claim if (old self).dates_cancellations_in_time() { @dates_cancellations_in_time() }
 
   owner = @registry.scopes[owner_id]
   deadline = min(wanted_deadline, owner.grace_end)
@@ -640,6 +643,8 @@ pub fn Tree.finish(edit self, id: ScopeId) -> Scope<Reason>? {
   prove every child, parent in @family.parents {
     before.family.parents.get(child) == parent or before.family.parents.get(child) == id
   }
+
+  prove every child, parent in @family.parents { parent.number < child.number }
 
   @registry.remove(id)
 }
