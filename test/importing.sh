@@ -82,3 +82,35 @@ type Reason = client_left | failed(Text) | hot(F64) | many(List<Reason>) | tags(
 END
 stet prove --thorough --fresh
 expect_release_prints "$(readme_block '# deadlines' 2)"
+
+# The README's own lines declare the reason and pass it.
+advice=$(readme_block '## Large reasons')
+[ -n "$advice" ] || { echo "the README shows no way to pass a large reason"; exit 1; }
+new_project large_reason
+cat >src/main.stet <<END
+import local/deadlines { Scopes }
+import tasks
+
+$(printf '%s\n' "$advice" | grep '^type Reason')
+
+// Returns how many cancellations were reported with the whole text.
+fn cancel_batch(stack_trace: Text) -> Int {
+  var scopes = Scopes<Reason>.new()
+  start = Clock.monotonic()
+  batch = scopes.open(start + 60s, start, grace: 5s)
+  for _ in 0..100_000 { _ = scopes.open_child(batch, :inherit, start, grace: 1s) }
+
+  now = start + 1s
+  $(printf '%s\n' "$advice" | grep '^scopes.cancel')
+  scopes.poll(now).count(event => {
+    :cancelled(why) = event.change else return false
+    why.cause is :requested(:crashed(trace)) and trace.value == stack_trace
+  })
+}
+
+fn main() {
+  limits = tasks.Limits { memory: 50_000_000 }
+  Console.print("{tasks.isolated(limits, () => cancel_batch("0123456789".repeat(1024)))}")
+}
+END
+expect_release_prints 100001
