@@ -78,6 +78,7 @@ Averaged over many calls, a call costs about log n for each scope that it change
 unfinished child or cleanup scope that was opened in one of those. A renewal only pays for the scopes
 that it changes. A tree may be any depth, and its scopes may finish in any order. Opening, timing out
 and finishing a million scopes takes a few seconds, and about 350 MB if all are open at once.
+That's for small reasons, and Large reasons below covers the others.
 
 ## Heartbeats
 To time out after 10 s of silence, renew a scope whenever data arrives. It keeps its id and its
@@ -101,7 +102,7 @@ if scopes.renew(download, 10s, now) is none { return }  // It has already stoppe
 - **A renewal makes no event,** but `status`, `time_left` and `next_poll` show it at once.
 
 Renew as often as you like. A million renewals take about 0.1 s, and memory doesn't grow with them.
-Children add to that time only when they gain grace, however many there are.
+A scope's children don't slow its renewals down, apart from those that gain grace.
 
 ## Cleanup scopes
 Cleanup that needs time limits of its own opens a *cleanup scope* for the cancelled scope, which is
@@ -124,6 +125,20 @@ arm = scopes.open_child(parking, :share(Share(1, 3)), now)  // A third of dockin
 - **Finishing the owner** cancels its running cleanup scopes and their descendants, with
   `:parent_finished`. They get their own grace, up to the owner's grace end, and the scopes above
   can still shorten them.
+
+## Large reasons
+A reason is copied twice for each scope that it cancels, along with any text, list or map in it. The
+scope keeps one copy until it finishes, and its event has the other. So cancelling 100,000 children
+with a 10 KB text takes 2 GB or more. Put whatever is large in a `Frozen`, whose copies all share one
+value, and the same work takes about 30 MB.
+
+```stet
+type Reason = client_left | crashed(Frozen<Text>)
+
+scopes.cancel(batch, :crashed(Frozen.of(stack_trace)), now)
+```
+Where you match `:crashed(trace)`, the text is `trace.value`. Do the same for a large record or
+array, since every scope, even a running one, has room for the largest case of your type.
 
 ## What's proved
 These hold for any sequence of calls and for times of any size. "The time" is the latest that the
@@ -224,4 +239,5 @@ that panics where it's made.
   (test/renewal_scale.stet) have to get through within a generous limit on CPU time. So do renewals
   above 10,000 children of each kind that can't gain grace. The renewals of a scope with no children
   also have a limit of 1 MB on memory. The figures above for time and memory were measured.
+- That a frozen 10 KB reason cancels 100,000 children within 50 MB (test/importing.sh).
 - What the examples print, the id in a failure, and the text of an id or a failure.
