@@ -237,7 +237,7 @@ that panics where it's made.
 - Speed. Trees of a million scopes (test/scale.stet), smaller ones of many shapes
   (test/shapes.stet), 100,000 cleanup scopes (test/cleanup_scale.stet) and a million renewals
   (test/renewal_scale.stet) have to get through within a generous limit on CPU time. So do renewals
-  above 10,000 children of each kind that can't gain grace. The renewals of a scope with no children
+  above 10,000 children of each kind that can't gain grace. Those of a scope with one child or none
   also have a limit of 1 MB on memory. The figures above for time and memory were measured.
 - That a frozen 10 KB reason cancels 100,000 children within 50 MB (test/importing.sh).
 - What the examples print, the id in a failure, and the text of an id or a failure.

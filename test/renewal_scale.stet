@@ -73,6 +73,16 @@ fn download_with_descendants() {
   for scope in chain[1..] { expect_grace_end(edit scopes, scope, 1h + 3s) }
 }
 
+// The step gets all of its grace from each renewal of the download, and its own leaves it short.
+fn download_with_a_renewed_step() {
+  var scopes = Scopes<Reason>.new()
+  root = scopes.open(start + 10s, start)
+  step = scopes.open_child(root, :inherit, start, grace: 1us)
+  for i in 1..=heartbeats {
+    for scope in [root, step] { expect_renewal(edit scopes, scope, 10s, i * 1ms) }
+  }
+}
+
 // A batch is renewed every 10 µs, and then the next of its downloads in turn.
 fn busy_batch() {
   var scopes = Scopes<Reason>.new()
@@ -162,7 +172,9 @@ fn timed<E: Copy>(name: Str, limits: tasks.Limits, run: fn() fails E) {
 
 fn main() {
   limits = tasks.Limits { cpu: :total(cpu_limit) }
-  timed("no children", tasks.Limits { ..limits, memory: heartbeat_memory }, () => download(1))
+  small = tasks.Limits { ..limits, memory: heartbeat_memory }
+  timed("no children", small, () => download(1))
+  timed("a renewed child", small, () => download_with_a_renewed_step())
   timed("many ancestors", limits, () => download(size))
   timed("many leftovers", limits, () => download_with_leftovers())
   timed("many descendants", limits, () => download_with_descendants())
