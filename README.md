@@ -217,7 +217,8 @@ The proofs take each id to be from the tree that it's given to, which nothing ch
 in this folder, for reasons of type Int and for those of the examples.
 
 **In your own project,** `stet prove` and `stet release` don't do these proofs again, so they pass
-whatever your type of reason is. That changes only if you ask for a proof about the package's calls.
+whatever your type of reason is. That's also why `stet add` counts unproved guards and loops, which
+are proved here. It's different only if you ask for a proof about the package's calls.
 - **A claim of your own that relies on them** has the package's claims proved again for your type,
   in about a minute. That can't be promised for every type, since the search may reach its limit. If
   it does, use an Int as the reason and keep the details in a Map of your own, or make yours a
