@@ -229,16 +229,16 @@ are proved here. It's different only if you ask for a proof about the package's 
 **Checked at run time:** a negative grace period, or a share outside 0 to 1, is a caller's mistake
 that panics where it's made.
 
-**Only tested**
+**Only tested** (the gate doesn't run slow/)
 - The order of different scopes' events, and that the outcome doesn't depend on how often you poll.
   tests/model.tests compares every call with a slow model, on scales from microseconds to years.
 - That finished scopes leave no empty entries behind.
 - That a program in another project can be released, even one that makes every call, and is left
-  none of the package's claims to prove (test/importing.sh).
+  none of the package's claims to prove (slow/importing.sh).
 - Speed. Trees of a million scopes (test/scale.stet), smaller ones of many shapes
   (test/shapes.stet), 100,000 cleanup scopes (test/cleanup_scale.stet) and a million renewals
   (test/renewal_scale.stet) have to get through within a generous limit on CPU time. So do renewals
   above 10,000 children of each kind that can't gain grace. Those of a scope with one child or none
   also have a limit of 1 MB on memory. The figures above for time and memory were measured.
-- That a frozen 10 KB reason cancels 100,000 children within 50 MB (test/importing.sh).
+- That a frozen 10 KB reason cancels 100,000 children within 50 MB (slow/importing.sh).
 - What the examples print, the id in a failure, and the text of an id or a failure.

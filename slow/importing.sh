@@ -1,6 +1,8 @@
 #!/bin/sh
 # Uses the package as the README says to, from new projects outside its folder. Stet asks different
 # things of a package there, so nothing that's run inside the folder can stand in for this.
+#
+# Run it from the package's folder. It takes a few minutes, most of them in the first `stet add`.
 set -eu
 
 package=$PWD
