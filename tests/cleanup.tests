@@ -193,3 +193,37 @@ test "cancelling a cleanup scope moves only the deadlines of the cleanup that's 
   scopes.cancel(park, :battery_low, at(4s))
   expect [park, wheel, brake].map(id => status(edit scopes, id, 4s).1) == [9s, 9s, 6s]
 }
+
+test "a share isn't divided again when its parent's time is shortened" {
+  var scopes = Scopes<Reason>.new()
+  mission = scopes.open(at(60s), at(0s), grace: 2s)
+  dock = scopes.open_child(mission, :after(20s), at(0s), grace: 30s)
+  scopes.cancel(dock, :obstacle, at(3s))
+  _ = scopes.poll(at(3s))
+  park = scopes.open_cleanup(dock, :inherit, at(3s))
+  arm = scopes.open_child(park, :share(Share(1, 3)), at(3s))
+  expect status(edit scopes, arm, 3s) == (:running, 13s, 13s)
+
+  scopes.cancel(mission, :battery_low, at(4s))
+  expect poll(edit scopes, 4s) == [
+    (mission, :cancelled(why(:requested(:battery_low), mission, 4s)), 6s),
+    (dock, :grace_shortened, 6s),
+  ]
+
+  expect status(edit scopes, arm, 4s) == (:running, 6s, 6s)
+  expect scopes.time_left(arm, at(4s)) == 2s
+  drive = scopes.open_child(park, :share(Share(1, 2)), at(4s))
+  expect status(edit scopes, drive, 4s) == (:running, 5s, 5s)
+}
+
+test "a cleanup scope whose deadline has already passed times out at it, and its owner goes on" {
+  var scopes = Scopes<Reason>.new()
+  request = scopes.open(at(60s), at(0s), grace: 10s)
+  scopes.cancel(request, :obstacle, at(5s))
+  _ = scopes.poll(at(5s))
+  flush = scopes.open_cleanup(request, :at(at(4s)), at(6s), grace: 3s)
+  expect poll(edit scopes, 6s) == [(flush, :cancelled(why(:deadline, flush, 4s)), 7s)]
+  expect status(edit scopes, request, 6s)
+    == (:cleaning_up(why(:requested(:obstacle), request, 5s)), 60s, 15s)
+  expect poll(edit scopes, 7s) == [(flush, :overran, 7s)]
+}

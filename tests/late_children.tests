@@ -1,6 +1,6 @@
 // Children that are opened in a parent that has already been cancelled.
-import deadlines { ScopeId, Scopes }
-import ./helpers { Why, at, client_left, poll, timeout }
+import deadlines { NotCleaningUp, ScopeId, Scopes }
+import ./helpers { Why, at, client_left, poll, status, timeout }
 
 // Returns the tree, and a request that was cancelled at 5 with 10 s of grace.
 fn cancelled_request() -> (Scopes<Why>, ScopeId) {
@@ -40,4 +40,30 @@ test "a child of a parent that timed out is the origin only of an earlier deadli
   same = scopes.open_child(request, :inherit, at(6s), grace: 3s)
   expect poll(edit scopes, 6s)
     == [(early, :cancelled(timeout(early, 4s)), 7s), (same, :cancelled(timeout(request, 5s)), 8s)]
+}
+
+test "a child of a parent that has overrun has overrun too" {
+  var scopes = Scopes<Why>.new()
+  request = scopes.open(at(5s), at(0s), grace: 2s)
+  _ = scopes.poll(at(8s))
+  job = scopes.open_child(request, :after(30s), at(8s), grace: 9s)
+  expect poll(edit scopes, 8s) == [(job, :cancelled(timeout(request, 5s)), 7s), (job, :overran, 7s)]
+  expect scopes.open_cleanup(job, :inherit, at(8s)) fails NotCleaningUp {
+    owner: job,
+    state: :overrun,
+  }
+
+  expect scopes.finish(job, at(8s)) == :overran(timeout(request, 5s))
+}
+
+test "an expired child of a cancelled cleanup scope has timed out, and can have its own cleanup" {
+  var (scopes, request) = cancelled_request()
+  flush = scopes.open_cleanup(request, :after(3s), at(5s), grace: 4s)
+  scopes.cancel(flush, :client_left, at(7s))
+  expect poll(edit scopes, 7s) == [(flush, :cancelled(client_left(flush, 7s)), 11s)]
+
+  write = scopes.open_child(flush, :at(at(6s)), at(8s), grace: 3s)
+  expect poll(edit scopes, 8s) == [(write, :cancelled(timeout(write, 6s)), 9s)]
+  undo = scopes.open_cleanup(write, :inherit, at(8s))
+  expect status(edit scopes, undo, 8s) == (:running, 9s, 9s)
 }

@@ -1,7 +1,7 @@
 import deadlines { Event, Outcome, ScopeId, Scopes }
 import sim
 import tasks
-import ./helpers { Why, at, causes }
+import ./helpers { Why, at, causes, client_left, poll }
 
 test "next_poll is the next deadline or end of a grace period" {
   var scopes = Scopes<Why>.new()
@@ -21,6 +21,16 @@ test "next_poll has already come while an event is waiting" {
   scopes.cancel(job, :shutdown, at(1s))
   _ = scopes.finish(job, at(2s))
   expect scopes.next_poll() == at(2s)
+}
+
+test "a cancellation after the clock goes back is dated at the latest time, and so is next_poll" {
+  var scopes = Scopes<Why>.new()
+  job = scopes.open(at(200s), at(0s), grace: 5s)
+  _ = scopes.poll(at(100s))
+  scopes.cancel(job, :client_left, at(40s))
+  expect scopes.next_poll() == at(100s)
+  expect poll(edit scopes, 40s) == [(job, :cancelled(client_left(job, 100s)), 105s)]
+  expect scopes.next_poll() == at(105s)
 }
 
 type Keeper { scopes: Scopes<Why> }

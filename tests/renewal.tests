@@ -163,3 +163,29 @@ test "a child gains grace from each renewal of its parent until it has all that 
   expect status(edit scopes, short, 7s) == (:running, 65s, 67s)
   expect poll(edit scopes, 7s).is_empty()
 }
+
+test "a child that was cut short by its parent's deadline isn't carried along by its renewals" {
+  var (scopes, _, download) = downloading()
+  parse = scopes.open_child(download, :after(30s), at(0s))
+  expect scopes.renew(download, 10s, at(4s)) == at(14s)
+  expect scopes.renew(download, 10s, at(8s)) == at(18s)
+  expect status(edit scopes, parse, 8s) == (:running, 10s, 10s)
+  expect poll(edit scopes, 10s)
+    == [(parse, :cancelled(timeout(parse, 10s)), 10s), (parse, :overran, 10s)]
+  expect status(edit scopes, download, 10s) == (:running, 18s, 20s)
+}
+
+test "a renewal can use up the room for grace" {
+  var scopes = Scopes<Why>.new()
+  request = scopes.open(at(10s), at(0s))
+  download = scopes.open_child(request, :after(5s), at(0s), grace: 3s)
+  expect status(edit scopes, download, 0s) == (:running, 5s, 8s)
+  expect scopes.renew(download, 10s, at(4s)) == at(10s)
+  expect status(edit scopes, download, 4s) == (:running, 10s, 10s)
+  expect poll(edit scopes, 10s) == [
+    (request, :cancelled(timeout(request, 10s)), 10s),
+    (download, :cancelled(timeout(request, 10s)), 10s),
+    (request, :overran, 10s),
+    (download, :overran, 10s),
+  ]
+}
