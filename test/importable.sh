@@ -9,4 +9,4 @@ awk '
   is_pub && /^ +proved require/ {
     print FILENAME ":" FNR ": this function has to be internal"; status = 1
   }
-  END { exit status }' *.stet
+  END { exit status }' *.stet tree/*.stet
