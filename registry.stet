@@ -6,9 +6,13 @@ import ./deadlines { Cancellation, Change, Event, Grace, ScopeId, State }
 
 // While a scope is running, `grace_end` is the latest that its grace period could end without a
 // renewal.
+//
+// `opened_in` is its first parent, which it keeps for as long as it's running. `Family` has that
+// link too. It's repeated here so that a scope's entries in the indexes follow from this record
+// alone, and the registry can move them without being given the family.
 pub data Scope<Reason: Owned + Copy> {
-  opened_in: ScopeId?,  // Its first parent, which it keeps for as long as it's running.
-  cleanup_depth: Int,   // How many cleanup scopes it was opened within, counting itself.
+  opened_in: ScopeId?,
+  cleanup_depth: Int,  // How many cleanup scopes it was opened within, counting itself.
   deadline: MonotonicTime,
   grace: Grace,
   grace_end: MonotonicTime,
@@ -51,11 +55,23 @@ pub spec fn Scope.full_grace_end(self) -> MonotonicTime {
   }
 }
 
+// Finds scopes by when they're due, and by the parent that holds them back.
+type Indexes {
+  timers: SortedMap<(MonotonicTime, ScopeId), ()>,
+  held_back: SortedMap<(ScopeId, ScopeId), ()>,  // Each key is a parent and then its child.
+}
+
+// Where a scope belongs in each index. A place of none means that it has no entry there.
+data Places { due: MonotonicTime?, held_back_by: ScopeId? }
+
+const no_places = Places { due: none, held_back_by: none }
+
+fn Scope.places(self) -> Places { Places { due: @due(), held_back_by: @held_back_by() } }
+
 pub type Registry<Reason: Owned + Copy> {
   pub readonly scopes: Map<ScopeId, Scope<Reason>>,
   pub readonly events: List<Event<Reason>>,
-  timers: SortedMap<(MonotonicTime, ScopeId), ()>,
-  held_back: SortedMap<(ScopeId, ScopeId), ()>,  // Each key is a parent and then its child.
+  indexes: Indexes,
   next_number: Int,
   pub readonly polled: ProofOnly<List<Event<Reason>>>,  // Every event that has been taken.
 }
@@ -90,20 +106,20 @@ pub type Registry<Reason: Owned + Copy> {
   claim every id: ScopeId { @overruns(id) <= 1 }
 
   // The timers are exactly those that the scopes need.
-  claim @timers.is_valid()
+  claim @indexes.timers.is_valid()
   claim every id, scope in @scopes {
-    if scope.due() is some(due) { @timers.has((due, id)) }
+    if scope.due() is some(due) { @indexes.timers.has((due, id)) }
   }
-  claim every timer in @timers.entries() {
+  claim every timer in @indexes.timers.entries() {
     @scopes.has(timer.key.1) and @scopes[timer.key.1].due() == timer.key.0
   }
 
   // The same goes for the scopes that are held back.
-  claim @held_back.is_valid()
+  claim @indexes.held_back.is_valid()
   claim every id, scope in @scopes {
-    if scope.held_back_by() is some(parent) { @held_back.has((parent, id)) }
+    if scope.held_back_by() is some(parent) { @indexes.held_back.has((parent, id)) }
   }
-  claim every entry in @held_back.entries() {
+  claim every entry in @indexes.held_back.entries() {
     @scopes.has(entry.key.1) and @scopes[entry.key.1].held_back_by() == entry.key.0
   }
 
@@ -113,8 +129,7 @@ pub fn Registry.new() -> Registry<Reason> {
   Registry {
     scopes: Map(),
     events: [],
-    timers: SortedMap.new(),
-    held_back: SortedMap.new(),
+    indexes: Indexes { timers: SortedMap.new(), held_back: SortedMap.new() },
     next_number: 1,
     polled: proof_only([]),
   }
@@ -134,7 +149,7 @@ pub fn Registry.first_timer(self) -> (MonotonicTime, ScopeId)? {
     }
   }
 
-  @timers.first()?.key
+  @indexes.timers.first()?.key
 }
 
 // A scope's running children that have less grace than they asked for. No others are visited.
@@ -146,7 +161,7 @@ pub fn Registry.children_held_back_by(self, parent: ScopeId) -> List<ScopeId> {
 
   first = (parent, ScopeId { number: Int.min_value() })
   last = (parent, ScopeId { number: Int.max_value() })
-  @held_back.iter().at_least(first).at_most(last).map((key, _) => key.1)
+  @indexes.held_back.iter().at_least(first).at_most(last).map((key, _) => key.1)
 }
 
 // Adds a running scope, whose grace period will end no later than `grace_limit`.
@@ -178,8 +193,7 @@ internal fn Registry.add(
     state: :running,
   }
 
-  move_entry(edit @timers, id, none, scope.due())
-  move_entry(edit @held_back, id, none, scope.held_back_by())
+  @indexes.move(id, no_places, scope.places())
   @scopes[id] = scope
   id
 }
@@ -214,13 +228,13 @@ internal fn Registry.cancel(
   scope = @scopes[id]
   if scope.state is :running {
     grace_end = min(cancellation.at + scope.grace, min(scope.grace_end, grace_limit))
-    @update(
+    @replace_and_report(
       id,
       Scope { ..scope, grace_end, state: :cleaning_up(cancellation) },
       :cancelled(cancellation),
     )
   } else if grace_limit < scope.grace_end {
-    @update(id, Scope { ..scope, grace_end: grace_limit }, :grace_shortened)
+    @replace_and_report(id, Scope { ..scope, grace_end: grace_limit }, :grace_shortened)
   } else {
     return false
   }
@@ -261,11 +275,9 @@ internal fn Registry.shorten(
   }
 
   if scope.state is not :running and grace_limit < scope.grace_end {
-    @update(id, shortened, :grace_shortened)
+    @replace_and_report(id, shortened, :grace_shortened)
   } else {
-    move_entry(edit @timers, id, scope.due(), shortened.due())
-    move_entry(edit @held_back, id, scope.held_back_by(), shortened.held_back_by())
-    @scopes[id] = shortened
+    @indexes.replace(id, edit @scopes[id], shortened)
   }
 
   true
@@ -293,11 +305,9 @@ internal fn Registry.postpone(
   claim @follows(old self) and identical(@events, old @events)
 
   edit scope = @scopes[id]
-  postponed = Scope { ..scope, deadline, grace_end: min(deadline + scope.grace, grace_limit) }
-  has_gained = postponed.grace_end > scope.grace_end
-  move_entry(edit @timers, id, scope.due(), postponed.due())
-  move_entry(edit @held_back, id, scope.held_back_by(), postponed.held_back_by())
-  scope = postponed
+  grace_end = min(deadline + scope.grace, grace_limit)
+  has_gained = grace_end > scope.grace_end
+  @indexes.replace(id, edit scope, Scope { ..scope, deadline, grace_end })
   has_gained
 }
 
@@ -322,9 +332,7 @@ internal fn Registry.restore_grace(edit self, id: ScopeId, grace_limit: Monotoni
   grace_end = min(scope.deadline + scope.grace, grace_limit)
   if scope.state is not :running or grace_end <= scope.grace_end { return false }
 
-  held_back_by = scope.held_back_by()
-  scope.grace_end = grace_end
-  move_entry(edit @held_back, id, held_back_by, scope.held_back_by())
+  @indexes.replace(id, edit scope, Scope { ..scope, grace_end })
   true
 }
 
@@ -334,7 +342,7 @@ internal fn Registry.mark_overrun(edit self, id: ScopeId, cancellation: Cancella
   claim identical(@scopes[id], Scope { ..old @scopes[id], state: :overrun(cancellation) })
   claim @follows(old self) and @weight() < (old self).weight() and @events.size > old @events.size
 
-  @update(id, Scope { ..@scopes[id], state: :overrun(cancellation) }, :overran)
+  @replace_and_report(id, Scope { ..@scopes[id], state: :overrun(cancellation) }, :overran)
 }
 
 // Any events about the scope stay in the queue.
@@ -347,8 +355,7 @@ pub fn Registry.remove(edit self, id: ScopeId) -> Scope<Reason>? {
   }
 
   scope = try @scopes.swap_remove(id)
-  move_entry(edit @timers, id, scope.due(), none)
-  move_entry(edit @held_back, id, scope.held_back_by(), none)
+  @indexes.move(id, scope.places(), no_places)
   scope
 }
 
@@ -360,8 +367,13 @@ pub fn Registry.take_events(edit self) -> List<Event<Reason>> {
   replace(edit @events, [])
 }
 
-// Replaces a scope, moves its entries and reports the change.
-fn Registry.update(edit self, id: ScopeId, take scope: Scope<Reason>, take change: Change<Reason>) {
+// Replaces a scope with one that's cancelled, and makes the event that tells of the change.
+fn Registry.replace_and_report(
+  edit self,
+  id: ScopeId,
+  take scope: Scope<Reason>,
+  take change: Change<Reason>,
+) {
   proved require @scopes.has(id) and scope.state is not :running
   proved require scope.grace_end <= scope.full_grace_end()
   proved require scope.cleanup_depth == @scopes[id].cleanup_depth
@@ -385,14 +397,26 @@ fn Registry.update(edit self, id: ScopeId, take scope: Scope<Reason>, take chang
   claim @weight() == (old self).weight() - (old @scopes[id]).weight() + (old scope).weight()
   claim @scopes.has(id) and identical(@scopes[id], old scope) and @keeps_others(old self, id)
 
-  edit stored = @scopes[id]
-  move_entry(edit @timers, id, stored.due(), scope.due())
-  move_entry(edit @held_back, id, stored.held_back_by(), none)
   @events.push(Event { scope: id, change, grace_end: scope.grace_end })
+  @indexes.replace(id, edit @scopes[id], scope)
+}
+
+// Changes a scope that's in the registry, and moves its entries to match.
+fn Indexes.replace<Reason: Owned + Copy>(
+  edit self,
+  id: ScopeId,
+  edit stored: Scope<Reason>,
+  take scope: Scope<Reason>,
+) {
+  @move(id, stored.places(), scope.places())
   stored = scope
 }
 
-// Moves a scope's entry in an index. A place of none means that it has no entry.
+fn Indexes.move(edit self, id: ScopeId, from: Places, to: Places) {
+  move_entry(edit @timers, id, from.due, to.due)
+  move_entry(edit @held_back, id, from.held_back_by, to.held_back_by)
+}
+
 fn move_entry<Place: Key + Ordered + Plain>(
   edit index: SortedMap<(Place, ScopeId), ()>,
   id: ScopeId,
