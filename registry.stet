@@ -198,48 +198,30 @@ internal fn Registry.add(
   id
 }
 
-// Cancels a scope if it's running, and has its grace period end no later than `grace_limit`.
-// Returns whether anything changed.
+// Cancels a running scope, and has its grace period end no later than `grace_limit`.
 internal fn Registry.cancel(
   edit self,
   id: ScopeId,
   cancellation: Cancellation<Reason>,
   grace_limit: MonotonicTime,
-) -> Bool {
-  proved require @scopes.has(id)
+) {
+  proved require @is_running(id)
   spec before = old @scopes[id]
 
   claim @scopes.has(id) and @keeps_others(old self, id)
-  claim result == (before.state is :running or grace_limit < before.grace_end)
-  claim identical(
-    @scopes[id].state,
-    if before.state is :running { :cleaning_up(cancellation) } else { before.state },
-  )
+  claim identical(@scopes[id].state, :cleaning_up(cancellation))
   claim @scopes[id].deadline == before.deadline and @scopes[id].grace == before.grace
   claim @scopes[id].cleanup_depth == before.cleanup_depth
   claim @scopes[id].opened_in == before.opened_in
   claim @scopes[id].grace_end
     == min(min(before.grace_end, grace_limit), @scopes[id].full_grace_end())
-  claim if result { @events.size > old @events.size }
-  claim if before.state is :running { @first_reported_end(id) == @scopes[id].grace_end }
-  claim if result { @weight() < (old self).weight() } else { identical(self, old self) }
-  claim @follows(old self)
+  claim @events.size > old @events.size and @first_reported_end(id) == @scopes[id].grace_end
+  claim @weight() < (old self).weight() and @follows(old self)
 
   scope = @scopes[id]
-  if scope.state is :running {
-    grace_end = min(cancellation.at + scope.grace, min(scope.grace_end, grace_limit))
-    @replace_and_report(
-      id,
-      Scope { ..scope, grace_end, state: :cleaning_up(cancellation) },
-      :cancelled(cancellation),
-    )
-  } else if grace_limit < scope.grace_end {
-    @replace_and_report(id, Scope { ..scope, grace_end: grace_limit }, :grace_shortened)
-  } else {
-    return false
-  }
-
-  true
+  grace_end = min(cancellation.at + scope.grace, min(scope.grace_end, grace_limit))
+  cancelled = Scope { ..scope, grace_end, state: :cleaning_up(cancellation) }
+  @replace_and_report(id, cancelled, :cancelled(cancellation))
 }
 
 // Brings a scope's deadline and grace end forward to these limits, without cancelling it. Only a
@@ -261,6 +243,10 @@ internal fn Registry.shorten(
     deadline: min(before.deadline, deadline_limit),
     grace_end: min(before.grace_end, grace_limit),
   })
+
+  claim if before.state is not :running and grace_limit < before.grace_end {
+    @events.size > old @events.size
+  }
 
   claim if result { @weight() < (old self).weight() } else { identical(self, old self) }
   claim @follows(old self)
@@ -402,7 +388,7 @@ fn Registry.replace_and_report(
 }
 
 // Changes a scope that's in the registry, and moves its entries to match.
-fn Indexes.replace<Reason: Owned + Copy>(
+inline fn Indexes.replace<Reason: Owned + Copy>(
   edit self,
   id: ScopeId,
   edit stored: Scope<Reason>,
@@ -412,7 +398,7 @@ fn Indexes.replace<Reason: Owned + Copy>(
   stored = scope
 }
 
-fn Indexes.move(edit self, id: ScopeId, from: Places, to: Places) {
+inline fn Indexes.move(edit self, id: ScopeId, from: Places, to: Places) {
   move_entry(edit @timers, id, from.due, to.due)
   move_entry(edit @held_back, id, from.held_back_by, to.held_back_by)
 }

@@ -48,6 +48,13 @@ pub type Tree<Reason: Owned + Copy> {
 
   claim every pub method except [take_events] { @registry.follows(old @registry) }
 
+data Limits { deadline: MonotonicTime, grace_end: MonotonicTime }
+
+const no_limits = Limits {
+  deadline: MonotonicTime.distant_future(),
+  grace_end: MonotonicTime.distant_future(),
+}
+
 pub fn Tree.new() -> Tree<Reason> {
   Tree { registry: Registry.new(), family: Family.new(), now: MonotonicTime.distant_past() }
 }
@@ -57,6 +64,18 @@ pub fn Tree.take_events(edit self) -> List<Event<Reason>> {
   claim identical(@registry.polled, old @registry.polled + result) and @registry.events.is_empty()
 
   @registry.take_events()
+}
+
+// The latest deadline and grace end that a scope's parent allows it.
+inline fn limits_from_parent<Reason: Owned + Copy>(
+  registry: Registry<Reason>,
+  family: Family,
+  id: ScopeId,
+  scope: Scope<Reason>,
+) -> Limits {
+  parent_id = family.parent_of(id) else return no_limits
+  parent = registry.scopes[parent_id]
+  Limits { deadline: parent.deadline_limit(scope), grace_end: parent.grace_end }
 }
 
 // Whether each running scope still has the parent that it was opened in.

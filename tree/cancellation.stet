@@ -100,7 +100,6 @@ fn spread<Reason: Owned + Copy>(
     }
 
     spec before = registry
-    Scope { cleanup_depth, deadline, grace_end, .. } = registry.scopes[id]
     prove if family.parents.get(id) is some(parent) {
       (old registry).is_within(id, parent)
         and (family.is_under(parent, top)
@@ -108,8 +107,7 @@ fn spread<Reason: Owned + Copy>(
         and (id == top or family.is_under(parent, top))
     }
 
-    has_changed =
-      fit_to_parent(edit registry, family, id, cleanup_depth > cancelled_depth, cancellation)
+    changed_from = fit_to_parent(edit registry, family, id, cancelled_depth, cancellation)
     proof reports_add_up(old registry, before, registry, cancellation)
     proof cuts_add_up(old registry, before, registry, family)
 
@@ -120,21 +118,22 @@ fn spread<Reason: Owned + Copy>(
       }
     }
 
-    if has_changed {
-      pending.append(affected_children(registry, family, id, deadline, grace_end))
+    if changed_from is some(old_limits) {
+      pending.append(affected_children(registry, family, id, old_limits))
     }
   }
 }
 
-// Has one scope keep to its parent's limits, and cancels it unless it's spared. Returns whether
-// anything changed.
+// Has one scope keep to its parent's limits. If it's running, it's cancelled too, unless it's
+// spared for being deeper in cleanup than `cancelled_depth`. Returns the limits that it had, or
+// none if nothing changed.
 fn fit_to_parent<Reason: Owned + Copy>(
   edit registry: Registry<Reason>,
   family: Family,
   id: ScopeId,
-  is_spared: Bool,
+  cancelled_depth: Int,
   cancellation: Cancellation<Reason>,
-) -> Bool {
+) -> Limits? {
   proved require registry.scopes.has(id)
   proved require if family.parents.get(id) is some(parent) {
     parent != id
@@ -142,20 +141,24 @@ fn fit_to_parent<Reason: Owned + Copy>(
       and registry.scopes[id].cleanup_depth >= registry.scopes[parent].cleanup_depth
   }
 
-  proved require if is_spared {
+  proved require if registry.scopes[id].cleanup_depth > cancelled_depth {
     family.parents.has(id) and registry.scopes[id].cleanup_depth > 0
   }
 
   proved require if family.parents.get(id) is some(parent) {
     latest = latest_deadline(registry.scopes[id], registry.scopes[parent])
     registry.scopes[id].deadline <= latest
-      or (is_spared and registry.scopes[parent].grace_end <= latest)
+      or (registry.scopes[id].cleanup_depth > cancelled_depth
+        and registry.scopes[parent].grace_end <= latest)
   }
+
+  spec before = (old registry).scopes[id]
+  spec is_spared = before.cleanup_depth > cancelled_depth
 
   claim registry.keeps_others(old registry, id)
   claim registry.has_scopes_of(old registry) and registry.follows(old registry)
   claim registry.is_running(id) == (is_spared and (old registry).is_running(id))
-  claim is_spared or registry.scopes[id].deadline == (old registry).scopes[id].deadline
+  claim is_spared or registry.scopes[id].deadline == before.deadline
   claim if family.parents.get(id) is some(parent) {
     registry.scopes[id].grace_end <= registry.scopes[parent].grace_end
       and registry.scopes[id].deadline
@@ -166,19 +169,24 @@ fn fit_to_parent<Reason: Owned + Copy>(
   claim registry.reports_ends_since(old registry)
   claim cuts_no_grace_needlessly(registry, family, old registry)
   claim moves_no_deadline_needlessly(registry, family, old registry)
-  claim if result and not is_spared { registry.events.size > old registry.events.size }
-  claim if result {
-    registry.weight() < (old registry).weight()
+  claim if result is not none and not is_spared { registry.events.size > old registry.events.size }
+  claim if result is some(limits) {
+    limits.deadline == before.deadline
+      and limits.grace_end == before.grace_end
+      and registry.weight() < (old registry).weight()
   } else {
     identical(registry, old registry)
   }
 
-  parent = family.parent_of(id)
-    else return registry.cancel(id, cancellation, MonotonicTime.distant_future())
+  scope = registry.scopes[id]
+  old_limits = Limits { deadline: scope.deadline, grace_end: scope.grace_end }
+  allowed = limits_from_parent(registry, family, id, scope)
+  if scope.state is :running and scope.cleanup_depth <= cancelled_depth {
+    registry.cancel(id, cancellation, allowed.grace_end)
+    return old_limits
+  }
 
-  grace_limit = registry.scopes[parent].grace_end
-  if not is_spared { return registry.cancel(id, cancellation, grace_limit) }
-  registry.shorten(id, registry.scopes[parent].deadline_limit(registry.scopes[id]), grace_limit)
+  if registry.shorten(id, allowed.deadline, allowed.grace_end) { old_limits } else { none }
 }
 
 // The children that may no longer fit in a scope, which has just changed from these limits.
@@ -186,8 +194,7 @@ fn affected_children<Reason: Owned + Copy>(
   registry: Registry<Reason>,
   family: Family,
   id: ScopeId,
-  old_deadline: MonotonicTime,
-  old_grace_end: MonotonicTime,
+  old_limits: Limits,
 ) -> List<ScopeId> {
   proved require registry.scopes.has(id) and tracks_orphan_deadlines(family, registry)
   proved require every child, orphan in family.orphans.by_id {
@@ -195,9 +202,14 @@ fn affected_children<Reason: Owned + Copy>(
   }
 
   proved require registry.scopes[id].cleanup_depth > 0
-    or registry.scopes[id].deadline == old_deadline
+    or registry.scopes[id].deadline == old_limits.deadline
 
-  spec before = Scope { ..registry.scopes[id], deadline: old_deadline, grace_end: old_grace_end }
+  spec before = Scope {
+    ..registry.scopes[id],
+    deadline: old_limits.deadline,
+    grace_end: old_limits.grace_end,
+  }
+
   claim every child in result { family.parents.get(child) == id }
   claim every child, parent in family.parents {
     if parent == id and not result.has(child) and registry.scopes.get(child) is some(inner) {
@@ -216,11 +228,11 @@ fn affected_children<Reason: Owned + Copy>(
   }
 
   var children = family.own_children_of(id)
-  if scope.grace_end < old_grace_end {
+  if scope.grace_end < old_limits.grace_end {
     children.append(family.orphans.outlasting(id, scope.grace_end))
   }
 
-  if scope.deadline < old_deadline {
+  if scope.deadline < old_limits.deadline {
     children.append(family.orphans_due_after(id, scope.deadline))
   }
 
@@ -228,7 +240,7 @@ fn affected_children<Reason: Owned + Copy>(
     if parent == id and not children.has(child) {
       family.orphans.latest_end_of(child) is some(end)
         and registry.is_over_by(child, end)
-        and (scope.grace_end >= old_grace_end or end <= scope.grace_end)
+        and (scope.grace_end >= old_limits.grace_end or end <= scope.grace_end)
     }
   }
 

@@ -43,7 +43,7 @@ internal fn Tree.add_child(
       inherited
     }
 
-    _ = @registry.cancel(id, cancellation, parent.grace_end)
+    @registry.cancel(id, cancellation, parent.grace_end)
   }
 
   proof new_child_keeps_the_rules(old self, @registry, @family, id, parent_id)

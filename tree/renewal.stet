@@ -28,19 +28,15 @@ internal fn Tree.renew(edit self, id: ScopeId, wanted_deadline: MonotonicTime) {
   }
 
   scope = @registry.scopes[id]
-  (deadline, grace_limit) = match @family.parent_of(id) {
-    some(parent_id) => {
-      parent = @registry.scopes[parent_id]
-      (min(wanted_deadline, parent.deadline_limit(scope)), parent.grace_end)
-    }
-    none => (wanted_deadline, MonotonicTime.distant_future())
-  }
-
+  allowed = limits_from_parent(@registry, @family, id, scope)
+  deadline = min(wanted_deadline, allowed.deadline)
   if deadline <= scope.deadline { return }
 
   // No other scope is short of grace. Saying so makes the proof much quicker.
   prove every other, _ in @registry.scopes { has_full_grace(@registry, @family, other) }
-  if @registry.postpone(id, deadline, grace_limit) { spread_grace(edit @registry, @family, id) }
+  if @registry.postpone(id, deadline, allowed.grace_end) {
+    spread_grace(edit @registry, @family, id)
+  }
 }
 
 // Gives a scope's running descendants the grace that its later grace end has made room for. The
