@@ -3,27 +3,26 @@
 import ./deadlines { ScopeId }
 import ./orphans { Orphans }
 
+// How late a guardian's limits have to be for an orphan to be sure to fit them. A deadline of none
+// means that any will do.
+pub data Needs { grace_end: MonotonicTime, deadline: MonotonicTime? }
+
 // A scope's parent is its nearest unfinished ancestor. It's that parent's own child if it was
 // opened there, and otherwise it's an orphan. A scope with no own children has no entry for them.
-//
-// `orphans` has every orphan, by the latest of its times that its guardian's grace end limits.
-// That's its own grace end, and also its deadline if it's deeper in cleanup than the guardian is.
-// An orphan in the same cleanup scope as its guardian follows the guardian's deadline, so it's in
-// `orphan_deadlines` too. Outside cleanup scopes, an orphan's deadline never moves.
 pub type Family {
   pub readonly parents: ProofOnly<SpecMap<ScopeId, ScopeId>>,  // Both kinds of link together.
-  pub readonly orphans: Orphans,
-  pub readonly orphan_deadlines: Orphans,
   own_parents: Map<ScopeId, ScopeId>,
   own_children: Map<ScopeId, Set<ScopeId>>,
+  grace_needs: Orphans,     // Every orphan, by the grace end that it needs.
+  deadline_needs: Orphans,  // Those that also need a deadline, by that.
 }
   claim every id: ScopeId {
-    @parents.get(id) == (@own_parents.get(id) else @orphans.guardian_of(id))
+    @parents.get(id) == (@own_parents.get(id) else @grace_needs.guardian_of(id))
   }
-  claim every id, _ in @orphan_deadlines.by_id {
-    @orphan_deadlines.guardian_of(id) == @parents.get(id)
+  claim every id, _ in @deadline_needs.by_id {
+    @grace_needs.by_id.has(id) and @deadline_needs.guardian_of(id) == @parents.get(id)
   }
-  claim every child, _ in @own_parents { not @orphans.by_id.has(child) }
+  claim every child, _ in @own_parents { not @grace_needs.by_id.has(child) }
   claim every child, parent in @own_parents {
     @own_children.has(parent) and @own_children[parent].has(child)
   }
@@ -32,68 +31,81 @@ pub type Family {
   }
 
 pub fn Family.new() -> Family {
-  claim result.parents.is_empty() and result.orphans.by_id.is_empty()
+  claim result.parents.is_empty()
 
   Family {
     parents: proof_only(SpecMap<ScopeId, ScopeId>()),
-    orphans: Orphans.new(),
-    orphan_deadlines: Orphans.new(),
     own_parents: Map(),
     own_children: Map(),
+    grace_needs: Orphans.new(),
+    deadline_needs: Orphans.new(),
   }
 }
 
 pub fn Family.parent_of(self, id: ScopeId) -> ScopeId? {
   claim result == @parents.get(id)
 
-  @own_parents.get(id) else @orphans.guardian_of(id)
+  @own_parents.get(id) else @grace_needs.guardian_of(id)
 }
 
 pub fn Family.own_children_of(self, parent: ScopeId) -> List<ScopeId> {
   claim every child in result { @parents.get(child) == parent }
   claim every child, its_parent in @parents {
-    if its_parent == parent { result.has(child) or @orphans.by_id.has(child) }
+    if its_parent == parent { result.has(child) or @needs_of(child) is not none }
   }
 
   if @own_children.get(parent) is some(children) { children.keys() } else { [] }
 }
 
-// A scope's children, apart from the orphans that are known to fit a grace period that ends at this
-// time.
-pub fn Family.children_that_may_outlast(
+// A scope's own children, and those of its orphans that need a later grace end or deadline than
+// these. No other orphans are visited. A limit of none isn't checked.
+pub fn Family.children_that_may_not_fit(
   self,
   parent: ScopeId,
-  time: MonotonicTime,
+  grace_end: MonotonicTime?,
+  deadline: MonotonicTime?,
 ) -> List<ScopeId> {
   claim every child in result { @parents.get(child) == parent }
   claim every child, its_parent in @parents {
-    if its_parent == parent {
-      result.has(child) or (@orphans.latest_end_of(child) is some(end) and end <= time)
+    if its_parent == parent and not result.has(child) {
+      @needs_of(child) is some(needs)
+        and (if grace_end is some(limit) { needs.grace_end <= limit })
+        and if deadline is some(limit) and needs.deadline is some(need) { need <= limit }
     }
   }
 
-  @own_children_of(parent) + @orphans.outlasting(parent, time)
+  var children = @own_children_of(parent)
+  if grace_end is some(limit) {
+    children.append(@grace_needs.needing_more_than(parent, limit))
+  }
+
+  if deadline is some(limit) {
+    children.append(@deadline_needs.needing_more_than(parent, limit))
+  }
+
+  children
 }
 
-// Those of a scope's orphans that are in the same cleanup scope, and may have a later deadline.
-pub fn Family.orphans_due_after(self, parent: ScopeId, time: MonotonicTime) -> List<ScopeId> {
+// Those of a scope's orphans that depend on its deadline.
+pub fn Family.orphans_needing_a_deadline(self, parent: ScopeId) -> List<ScopeId> {
   claim every child in result { @parents.get(child) == parent }
   claim every child, its_parent in @parents {
-    if its_parent == parent and @orphan_deadlines.latest_end_of(child) is some(deadline) {
-      result.has(child) or deadline <= time
+    if its_parent == parent and @needs_of(child) is some(needs) and needs.deadline is not none {
+      result.has(child)
     }
   }
 
-  @orphan_deadlines.outlasting(parent, time)
+  @deadline_needs.all_of(parent)
 }
 
 internal fn Family.link(edit self, child: ScopeId, parent: ScopeId) {
   proved require not @parents.has(child)
-  claim @parents.get(child) == parent and identical(@orphans, old @orphans)
-  claim identical(@orphan_deadlines, old @orphan_deadlines)
+  claim @parents.get(child) == parent and @needs_of(child) is none
   claim every other: ScopeId {
     other == child or @parents.get(other) == (old @parents).get(other)
   }
+
+  claim every other: ScopeId { @needs_of(other) == (old self).needs_of(other) }
 
   @parents = proof_only(@parents.with_entry(child, parent))
   @own_parents[child] = parent
@@ -101,56 +113,39 @@ internal fn Family.link(edit self, child: ScopeId, parent: ScopeId) {
 }
 
 // Makes an orphan of a child whose parent is about to be removed. It may be one already.
-internal fn Family.make_orphan(
-  edit self,
-  child: ScopeId,
-  parent: ScopeId,
-  latest_end: MonotonicTime,
-  deadline: MonotonicTime? = none,
-) {
+internal fn Family.make_orphan(edit self, child: ScopeId, parent: ScopeId, needs: Needs) {
   proved require @parents.get(child) == parent
-  claim identical(@parents, old @parents) and @orphans.latest_end_of(child) == latest_end
+  claim identical(@parents, old @parents) and @needs_of(child) == needs
   claim every other: ScopeId {
-    other == child or @orphans.latest_end_of(other) == (old @orphans).latest_end_of(other)
-  }
-
-  claim @orphan_deadlines.latest_end_of(child) == deadline
-  claim every other: ScopeId {
-    other == child or @orphan_deadlines.keeps(other, old @orphan_deadlines)
+    other == child or @needs_of(other) == (old self).needs_of(other)
   }
 
   unlink(edit @own_parents, edit @own_children, child)
-  @orphans.put(child, parent, latest_end)
-  match deadline {
-    some(time) => @orphan_deadlines.put(child, parent, time)
-    none => @orphan_deadlines.remove(child)
+  @grace_needs.put(child, parent, needs.grace_end)
+  match needs.deadline {
+    some(need) => @deadline_needs.put(child, parent, need)
+    none => @deadline_needs.remove(child)
   }
 }
 
 // Takes a scope out of the tree. Its children move up to its parent, if it has one.
 internal fn Family.remove(edit self, id: ScopeId) {
   proved require every child, parent in @parents {
-    if parent == id { child != id and @orphans.by_id.has(child) }
+    if parent == id { child != id and @needs_of(child) is not none }
   }
 
-  claim not @parents.has(id) and not @orphans.by_id.has(id)
+  claim not @parents.has(id) and @needs_of(id) is none
   claim every other: ScopeId {
     other == id or @parents.get(other) == (old self).parent_without(other, id)
   }
 
-  claim every other, orphan in @orphans.by_id {
-    (old @orphans).latest_end_of(other) == orphan.latest_end
-  }
-
-  claim every other, _ in @parents {
-    @orphan_deadlines.latest_end_of(other) == (old @orphan_deadlines).latest_end_of(other)
-  }
+  claim every other, _ in @parents { @needs_of(other) == (old self).needs_of(other) }
 
   parent = @parent_of(id)
   @parents = proof_only(@parents_without(id, @parents.keys()))
   unlink(edit @own_parents, edit @own_children, id)
-  @orphans.pass_up(id, parent)
-  @orphan_deadlines.pass_up(id, parent)
+  @grace_needs.pass_up(id, parent)
+  @deadline_needs.pass_up(id, parent)
 }
 
 // Does nothing if the scope is no parent's own child.
@@ -177,6 +172,14 @@ fn unlink(
   edit siblings = children[parent]
   _ = siblings.swap_remove(child)
   if siblings.is_empty() { _ = children.swap_remove(parent) }
+}
+
+// Returns none if the scope isn't an orphan.
+pub spec fn Family.needs_of(self, id: ScopeId) -> Needs? {
+  claim if result is not none { @parents.has(id) }
+
+  grace_end = try @grace_needs.need_of(id)
+  Needs { grace_end, deadline: @deadline_needs.need_of(id) }
 }
 
 // The parents that some scopes have once `removed` has gone.

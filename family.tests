@@ -9,13 +9,18 @@ test "the children of a removed scope move up, and no link is left once all are 
   family.link(right, middle)
 
   start = MonotonicTime.distant_past()
-  for child in [left, right] { family.make_orphan(child, middle, start + 1s, start + 2s) }
+  needs = Needs { grace_end: start + 1s, deadline: start + 2s }
+  for child in [left, right] { family.make_orphan(child, middle, needs) }
   family.remove(middle)
-  expect family.children_that_may_outlast(top, start).sorted() == [left, right]
-  expect family.orphan_deadlines.outlasting(top, start + 1s).sorted() == [left, right]
+  expect family.children_that_may_not_fit(top, grace_end: start, deadline: none).sorted()
+    == [left, right]
+  expect family.children_that_may_not_fit(top, grace_end: none, deadline: start + 1s).sorted()
+    == [left, right]
+  expect family.children_that_may_not_fit(top, needs.grace_end, needs.deadline).is_empty()
+  expect family.orphans_needing_a_deadline(top).sorted() == [left, right]
   expect [top, middle, left, right].map(id => family.parent_of(id)) == [none, none, top, top]
 
   for id in each([top, left, right], [left, right, top]) { family.remove(id) }
   expect family.own_parents.is_empty() and family.own_children.is_empty()
-  expect family.orphans.by_id.is_empty() and family.orphan_deadlines.by_id.is_empty()
+  expect family.grace_needs.by_id.is_empty() and family.deadline_needs.by_id.is_empty()
 }

@@ -7,8 +7,9 @@
 import sorted { SortedMap }
 import ./deadlines { ScopeId }
 
-// The time that's tracked for an orphan, such as its grace period, ends by `latest_end`.
-pub data Orphan { group: Int, latest_end: MonotonicTime }
+// An orphan is sure to fit as long as one of its guardian's limits is no earlier than `need`. Each
+// `Orphans` tracks one limit, such as the grace end.
+pub data Orphan { group: Int, need: MonotonicTime }
 
 type Group { guardian: ScopeId, members: SortedMap<(MonotonicTime, ScopeId), ()> }
 
@@ -25,11 +26,11 @@ pub type Orphans {
   }
 
   claim every id, orphan in @by_id {
-    @groups.has(orphan.group) and @groups[orphan.group].members.has((orphan.latest_end, id))
+    @groups.has(orphan.group) and @groups[orphan.group].members.has((orphan.need, id))
   }
   claim every number, group in @groups {
     every member in group.members.entries() {
-      @by_id.get(member.key.1) == Orphan { group: number, latest_end: member.key.0 }
+      @by_id.get(member.key.1) == Orphan { group: number, need: member.key.0 }
     }
   }
 
@@ -46,31 +47,39 @@ pub fn Orphans.guardian_of(self, id: ScopeId) -> ScopeId? {
 }
 
 // Returns none if the scope isn't an orphan.
-pub spec fn Orphans.latest_end_of(self, id: ScopeId) -> MonotonicTime? {
-  @by_id.get(id)?.latest_end
+pub spec fn Orphans.need_of(self, id: ScopeId) -> MonotonicTime? { @by_id.get(id)?.need }
+
+pub fn Orphans.all_of(self, guardian: ScopeId) -> List<ScopeId> {
+  claim every id in result { @guardian_of(id) == guardian }
+  claim every id, _ in @by_id {
+    if @guardian_of(id) == guardian { result.has(id) }
+  }
+
+  group = @group_of.get(guardian) else return []
+  @groups[group].members.iter().map((key, _) => key.1)
 }
 
-// A guardian's orphans whose time may end after this one. No others are visited.
-pub fn Orphans.outlasting(self, guardian: ScopeId, time: MonotonicTime) -> List<ScopeId> {
+// A guardian's orphans that need a later limit than this. No others are visited.
+pub fn Orphans.needing_more_than(self, guardian: ScopeId, limit: MonotonicTime) -> List<ScopeId> {
   claim every id in result { @guardian_of(id) == guardian }
   claim every id, orphan in @by_id {
-    if @guardian_of(id) == guardian and orphan.latest_end > time { result.has(id) }
+    if @guardian_of(id) == guardian and orphan.need > limit { result.has(id) }
   }
 
   group = @group_of.get(guardian) else return []
   last_id = ScopeId { number: Int.max_value() }
-  @groups[group].members.iter().greater_than((time, last_id)).map((key, _) => key.1)
+  @groups[group].members.iter().greater_than((limit, last_id)).map((key, _) => key.1)
 }
 
 // Adds an orphan, or replaces what's known of one.
-pub fn Orphans.put(edit self, id: ScopeId, guardian: ScopeId, latest_end: MonotonicTime) {
-  claim @guardian_of(id) == guardian and @latest_end_of(id) == latest_end
+pub fn Orphans.put(edit self, id: ScopeId, guardian: ScopeId, need: MonotonicTime) {
+  claim @guardian_of(id) == guardian and @need_of(id) == need
   claim every other: ScopeId { other == id or @keeps(other, old self) }
 
   @remove(id)
   group = @group_for(guardian)
-  _ = @groups[group].members.put((latest_end, id), ())
-  @by_id[id] = Orphan { group, latest_end }
+  _ = @groups[group].members.put((need, id), ())
+  @by_id[id] = Orphan { group, need }
 }
 
 // Does nothing if the scope isn't an orphan.
@@ -79,7 +88,7 @@ pub fn Orphans.remove(edit self, id: ScopeId) {
   claim every other: ScopeId { other == id or @keeps(other, old self) }
 
   orphan = @by_id.swap_remove(id) else return
-  _ = @groups[orphan.group].members.remove((orphan.latest_end, id))
+  _ = @groups[orphan.group].members.remove((orphan.need, id))
 }
 
 // Forgets a finished scope. Its orphans go to its parent, or are released if it has none.
@@ -91,7 +100,7 @@ internal fn Orphans.pass_up(edit self, finished: ScopeId, parent: ScopeId?) {
     id == finished or @guardian_of(id) == if guardian == finished { parent } else { guardian }
   }
 
-  claim every id, orphan in @by_id { (old self).latest_end_of(id) == orphan.latest_end }
+  claim every id, orphan in @by_id { (old self).need_of(id) == orphan.need }
 
   if @groups.is_empty() { return }
 
@@ -109,7 +118,7 @@ internal fn Orphans.hand_over(edit self, giver: ScopeId, receiver: ScopeId) {
   claim every id: ScopeId {
     guardian = (old self).guardian_of(id)
     @guardian_of(id) == (if guardian == giver { some(receiver) } else { guardian })
-      and @latest_end_of(id) == (old self).latest_end_of(id)
+      and @need_of(id) == (old self).need_of(id)
   }
 
   if not @group_of.has(giver) { return }
@@ -118,16 +127,16 @@ internal fn Orphans.hand_over(edit self, giver: ScopeId, receiver: ScopeId) {
   if @group_of.has(giver) { @reassign_group(giver, receiver) }
 
   spec before = self
-  for index, (latest_end, id) in moving {
-    invariant every (end, moved) in moving[..index] {
-      @guardian_of(moved) == receiver and @latest_end_of(moved) == end
+  for index, (need, id) in moving {
+    invariant every (time, moved) in moving[..index] {
+      @guardian_of(moved) == receiver and @need_of(moved) == time
     }
 
     invariant every other: ScopeId {
       @keeps(other, before) or any (_, moved) in moving { moved == other }
     }
 
-    @put(id, receiver, latest_end)
+    @put(id, receiver, need)
   }
 }
 
@@ -142,20 +151,20 @@ pub fn Orphans.release(edit self, guardian: ScopeId) -> List<(MonotonicTime, Sco
     if (old self).guardian_of(id) == guardian { not @by_id.has(id) } else { @keeps(id, old self) }
   }
 
-  claim every (end, id) in result {
-    (old self).guardian_of(id) == guardian and (old self).latest_end_of(id) == end
+  claim every (time, id) in result {
+    (old self).guardian_of(id) == guardian and (old self).need_of(id) == time
   }
 
   claim every id, orphan in old @by_id {
-    if (old self).guardian_of(id) == guardian { result.has((orphan.latest_end, id)) }
+    if (old self).guardian_of(id) == guardian { result.has((orphan.need, id)) }
   }
 
   group = @group_of.swap_remove(guardian) else return []
   members = @groups[group].members.keys()
   _ = @groups.swap_remove(group)
-  prove every (end, id) in members { @by_id.get(id) == Orphan { group, latest_end: end } }
+  prove every (time, id) in members { @by_id.get(id) == Orphan { group, need: time } }
   prove every id, orphan in @by_id {
-    if orphan.group == group { members.has((orphan.latest_end, id)) }
+    if orphan.group == group { members.has((orphan.need, id)) }
   }
 
   for index, (_, id) in members {
@@ -200,7 +209,7 @@ fn Orphans.group_for(edit self, guardian: ScopeId) -> Int {
   group
 }
 
-// Whether a scope has the guardian and the latest end that it had, if any.
+// Whether a scope has the guardian and the need that it had, if any.
 pub spec fn Orphans.keeps(self, id: ScopeId, before: Orphans) -> Bool {
-  @guardian_of(id) == before.guardian_of(id) and @latest_end_of(id) == before.latest_end_of(id)
+  @guardian_of(id) == before.guardian_of(id) and @need_of(id) == before.need_of(id)
 }

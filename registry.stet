@@ -515,11 +515,6 @@ pub spec fn Registry.has_same_depth(self, id: ScopeId, other: ScopeId) -> Bool {
     and @scopes[id].cleanup_depth == @scopes[other].cleanup_depth
 }
 
-// Whether a scope has been cancelled, and its grace period ends by this time.
-pub spec fn Registry.is_over_by(self, id: ScopeId, time: MonotonicTime) -> Bool {
-  @scopes.has(id) and not @is_running(id) and @scopes[id].grace_end <= time
-}
-
 // Every event about a scope so far, whether it has been polled or is still waiting.
 pub spec fn Registry.reports(self, id: ScopeId) -> [Event<Reason>] {
   (@polled + @events).filter(event => event.scope == id)

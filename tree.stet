@@ -10,7 +10,7 @@ part tree/opening, tree/timeouts, tree/renewal, tree/cancellation, tree/finishin
 part proofs/ancestors, proofs/opening, proofs/timeouts, proofs/cancellation, proofs/finishing
 
 import ./deadlines { Cancellation, Event, Grace, ScopeId }
-import ./family { Family }
+import ./family { Family, Needs }
 import ./registry { Registry, Scope, latest_deadline }
 
 pub type Tree<Reason: Owned + Copy> {
@@ -42,9 +42,7 @@ pub type Tree<Reason: Owned + Copy> {
     if scope.state is :overrun(_) { scope.grace_end <= @now }
   }
 
-  // An orphan has been cancelled, and its grace period ends by the time that the family has for it.
-  claim every id, orphan in @family.orphans.by_id { @registry.is_over_by(id, orphan.latest_end) }
-  claim tracks_orphan_deadlines(@family, @registry)
+  claim knows_what_orphans_need(@registry, @family)
 
   claim every pub method except [take_events] { @registry.follows(old @registry) }
 

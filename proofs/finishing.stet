@@ -13,8 +13,8 @@ proof fn stops_with_children<Reason: Owned + Copy>(tree: Tree<Reason>, id: Scope
   if tree.family.branch_of(id, top) is some(child) { is_within_ancestor(tree, id, child) }
 }
 
-// Orphans that were tracked for their next guardian are tracked once they've passed to it.
-proof fn orphans_stay_tracked<Reason: Owned + Copy>(
+// Needs that were worked out for the orphans' next guardian are right once they've passed to it.
+proof fn needs_stay_known<Reason: Owned + Copy>(
   before: Family,
   family: Family,
   registry: Registry<Reason>,
@@ -24,12 +24,13 @@ proof fn orphans_stay_tracked<Reason: Owned + Copy>(
   require every child, parent in before.parents {
     registry.scopes.has(child)
       and registry.scopes.has(parent)
-      and tracks_deadline(
-        before,
-        child,
-        registry.scopes[child],
-        if parent == id { guardian_depth } else { registry.scopes[parent].cleanup_depth },
-      )
+      and if before.needs_of(child) is some(needs) {
+        covers(
+          needs,
+          registry.scopes[child],
+          if parent == id { guardian_depth } else { registry.scopes[parent].cleanup_depth },
+        )
+      }
   }
 
   require if before.parents.get(id) is some(guardian) {
@@ -37,14 +38,8 @@ proof fn orphans_stay_tracked<Reason: Owned + Copy>(
   }
 
   require every child, parent in family.parents {
-    before.parent_without(child, id) == parent
-      and family.orphan_deadlines.latest_end_of(child)
-        == before.orphan_deadlines.latest_end_of(child)
+    before.parent_without(child, id) == parent and family.needs_of(child) == before.needs_of(child)
   }
 
-  require every child, orphan in family.orphans.by_id {
-    before.orphans.latest_end_of(child) == orphan.latest_end
-  }
-
-  claim tracks_orphan_deadlines(family, registry)
+  claim knows_what_orphans_need(registry, family)
 }

@@ -11,8 +11,8 @@ proof fn new_child_keeps_the_rules<Reason: Owned + Copy>(
   parent_id: ScopeId,
 ) {
   require not before.registry.scopes.has(id) and registry.keeps_others(before.registry, id)
-  require family.parents.get(id) == parent_id and identical(family.orphans, before.family.orphans)
-  require identical(family.orphan_deadlines, before.family.orphan_deadlines)
+  require family.parents.get(id) == parent_id and family.needs_of(id) is none
+  require every other: ScopeId { family.needs_of(other) == before.family.needs_of(other) }
   require every other: ScopeId {
     other == id or family.parents.get(other) == before.family.parents.get(other)
   }
@@ -46,11 +46,7 @@ proof fn new_child_keeps_the_rules<Reason: Owned + Copy>(
     if scope.state is :overrun(_) { scope.grace_end <= before.now }
   }
 
-  claim every other, orphan in family.orphans.by_id {
-    registry.is_over_by(other, orphan.latest_end)
-  }
-
-  claim tracks_orphan_deadlines(family, registry) and runs_where_opened(registry, family)
+  claim knows_what_orphans_need(registry, family) and runs_where_opened(registry, family)
 
   // The other links don't involve the new scope. Saying so makes the proof much quicker.
   prove every child, parent in family.parents {

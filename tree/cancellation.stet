@@ -50,11 +50,7 @@ fn spread<Reason: Owned + Copy>(
     parent.number < child.number and registry.is_within(child, parent)
   }
 
-  proved require every id, orphan in family.orphans.by_id {
-    registry.is_over_by(id, orphan.latest_end)
-  }
-
-  proved require tracks_orphan_deadlines(family, registry)
+  proved require knows_what_orphans_need(registry, family)
   proved require every id, scope in registry.scopes {
     if family.is_under(id, top) { scope.cleanup_depth >= registry.scopes[top].cleanup_depth }
   }
@@ -196,11 +192,7 @@ fn affected_children<Reason: Owned + Copy>(
   id: ScopeId,
   old_limits: Limits,
 ) -> List<ScopeId> {
-  proved require registry.scopes.has(id) and tracks_orphan_deadlines(family, registry)
-  proved require every child, orphan in family.orphans.by_id {
-    registry.is_over_by(child, orphan.latest_end)
-  }
-
+  proved require registry.scopes.has(id) and knows_what_orphans_need(registry, family)
   proved require registry.scopes[id].cleanup_depth > 0
     or registry.scopes[id].deadline == old_limits.deadline
 
@@ -220,31 +212,14 @@ fn affected_children<Reason: Owned + Copy>(
     }
   }
 
-  scope = registry.scopes[id]
-  prove every child, parent in family.parents {
-    if parent == id {
-      tracks_deadline(family, child, registry.scopes[child], scope.cleanup_depth)
-    }
-  }
-
-  var children = family.own_children_of(id)
-  if scope.grace_end < old_limits.grace_end {
-    children.append(family.orphans.outlasting(id, scope.grace_end))
-  }
-
-  if scope.deadline < old_limits.deadline {
-    children.append(family.orphans_due_after(id, scope.deadline))
-  }
-
-  prove every child, parent in family.parents {
-    if parent == id and not children.has(child) {
-      family.orphans.latest_end_of(child) is some(end)
-        and registry.is_over_by(child, end)
-        and (scope.grace_end >= old_limits.grace_end or end <= scope.grace_end)
-    }
-  }
-
-  children
+  // A limit that hasn't moved isn't checked, since an orphan's needs aren't lowered when it's
+  // shortened. It would be visited again for nothing.
+  Scope { deadline, grace_end, .. } = registry.scopes[id]
+  family.children_that_may_not_fit(
+    id,
+    grace_end: if grace_end < old_limits.grace_end { grace_end } else { none },
+    deadline: if deadline < old_limits.deadline { deadline } else { none },
+  )
 }
 
 // Whether each grace period ends when it did before, unless the scope's own cancellation or its
