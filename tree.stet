@@ -18,10 +18,8 @@ pub type Tree<Reason: Owned + Copy> {
   pub readonly family: Family,
   pub readonly now: MonotonicTime,
 }
-  claim every child, parent in @family.parents {
-    parent.number < child.number and @registry.scopes.has(child) and @registry.scopes.has(parent)
-  }
-  claim every child, parent in @family.parents { @registry.is_within(child, parent) }
+  claim has_sound_links(@registry, @family)
+  claim knows_what_orphans_need(@registry, @family)
   claim runs_where_opened(@registry, @family)
 
   // A running scope has all of its grace period still to come, as far as its parent's allows.
@@ -41,8 +39,6 @@ pub type Tree<Reason: Owned + Copy> {
   claim every _, scope in @registry.scopes {
     if scope.state is :overrun(_) { scope.grace_end <= @now }
   }
-
-  claim knows_what_orphans_need(@registry, @family)
 
   claim every pub method except [take_events] { @registry.follows(old @registry) }
 
@@ -74,6 +70,13 @@ inline fn limits_from_parent<Reason: Owned + Copy>(
   parent_id = family.parent_of(id) else return no_limits
   parent = registry.scopes[parent_id]
   Limits { deadline: parent.deadline_limit(scope), grace_end: parent.grace_end }
+}
+
+// Whether each scope is younger than its parent, and keeps to its parent's limits.
+spec fn has_sound_links<Reason: Owned + Copy>(registry: Registry<Reason>, family: Family) -> Bool {
+  every child, parent in family.parents {
+    parent.number < child.number and registry.is_within(child, parent)
+  }
 }
 
 // Whether each running scope still has the parent that it was opened in.

@@ -54,7 +54,7 @@ proof fn time_lasts_until<Reason: Owned + Copy>(
 ) {
   require tree.gives_grace_due(before) and tree.gives_deadlines_due(before)
   require tree.registry.has_scopes_of(before)
-  require every child, parent in tree.family.parents { before.is_within(child, parent) }
+  require has_sound_links(before, tree.family)
   require every id, scope in tree.registry.scopes {
     if scope.deadline >= min(before.scopes[id].deadline, time) {
       scope.full_grace_end() >= min(before.scopes[id].grace_end, time)
@@ -77,7 +77,7 @@ proof fn one_scope_lasts_until<Reason: Owned + Copy>(
 ) {
   require tree.gives_grace_due(before) and tree.gives_deadlines_due(before)
   require tree.registry.scopes.has(id) and tree.registry.has_scopes_of(before)
-  require every child, parent in tree.family.parents { before.is_within(child, parent) }
+  require has_sound_links(before, tree.family)
   require every other, scope in tree.registry.scopes {
     if scope.deadline >= min(before.scopes[other].deadline, time) {
       scope.full_grace_end() >= min(before.scopes[other].grace_end, time)

@@ -25,9 +25,7 @@ proof fn new_child_keeps_the_rules<Reason: Owned + Copy>(
       == min(registry.scopes[id].full_grace_end(), registry.scopes[parent_id].grace_end)
   }
 
-  claim every child, parent in family.parents {
-    parent.number < child.number and registry.is_within(child, parent)
-  }
+  claim has_sound_links(registry, family)
 
   claim every other, scope in registry.scopes {
     if scope.state is :running and not family.parents.has(other) {

@@ -46,10 +46,7 @@ fn spread<Reason: Owned + Copy>(
   cancellation: Cancellation<Reason>,
 ) {
   proved require registry.is_running(top)
-  proved require every child, parent in family.parents {
-    parent.number < child.number and registry.is_within(child, parent)
-  }
-
+  proved require has_sound_links(registry, family)
   proved require knows_what_orphans_need(registry, family)
   proved require every id, scope in registry.scopes {
     if family.is_under(id, top) { scope.cleanup_depth >= registry.scopes[top].cleanup_depth }
@@ -63,7 +60,7 @@ fn spread<Reason: Owned + Copy>(
   claim cuts_no_grace_needlessly(registry, family, old registry)
   claim moves_no_deadline_needlessly(registry, family, old registry)
   claim only_shortens_below((old registry).scopes[top].cleanup_depth, registry, old registry)
-  claim every child, parent in family.parents { registry.is_within(child, parent) }
+  claim has_sound_links(registry, family)
   claim every id: ScopeId {
     family.is_under(id, top) or identical(registry.scopes.get(id), (old registry).scopes.get(id))
   }

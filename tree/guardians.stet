@@ -11,13 +11,10 @@ fn remove_from_family<Reason: Owned + Copy>(
   registry: Registry<Reason>,
   id: ScopeId,
 ) {
+  proved require has_sound_links(registry, family) and knows_what_orphans_need(registry, family)
   proved require every child, parent in family.parents {
-    parent.number < child.number
-      and registry.is_within(child, parent)
-      and (parent != id or not registry.is_running(child))
+    parent != id or not registry.is_running(child)
   }
-
-  proved require knows_what_orphans_need(registry, family)
 
   claim knows_what_orphans_need(registry, family)
   claim not family.parents.has(id) and family.needs_of(id) is none

@@ -47,10 +47,7 @@ fn spread_grace<Reason: Owned + Copy>(
   top: ScopeId,
 ) {
   proved require registry.scopes.has(top)
-  proved require every child, parent in family.parents {
-    parent.number < child.number and registry.is_within(child, parent)
-  }
-
+  proved require has_sound_links(registry, family)
   proved require runs_where_opened(registry, family)
   proved require every id, _ in registry.scopes {
     family.parents.get(id) == top or has_full_grace(registry, family, id)
@@ -58,7 +55,7 @@ fn spread_grace<Reason: Owned + Copy>(
 
   claim registry.only_adds_grace_to(old registry) and registry.follows(old registry)
   claim identical(registry.events, old registry.events)
-  claim every child, parent in family.parents { registry.is_within(child, parent) }
+  claim has_sound_links(registry, family)
   claim every id, _ in registry.scopes { has_full_grace(registry, family, id) }
   claim every id, scope in registry.scopes {
     family.is_under(id, top) or scope.grace_end == (old registry).scopes[id].grace_end
@@ -68,7 +65,7 @@ fn spread_grace<Reason: Owned + Copy>(
   while pending.pop() is some(id) {
     decreases (registry.headroom(), pending.size)
     invariant registry.only_adds_grace_to(old registry) and registry.follows(old registry)
-    invariant every child, parent in family.parents { registry.is_within(child, parent) }
+    invariant has_sound_links(registry, family)
     invariant every waiting in pending {
       registry.scopes.has(waiting) and family.is_under(waiting, top)
     }
@@ -101,13 +98,11 @@ fn top_up_grace<Reason: Owned + Copy>(
   id: ScopeId,
 ) -> Bool {
   proved require registry.scopes.has(id)
-  proved require every child, parent in family.parents {
-    parent.number < child.number and registry.is_within(child, parent)
-  }
+  proved require has_sound_links(registry, family)
 
   claim registry.keeps_others(old registry, id) and registry.only_adds_grace_to(old registry)
   claim registry.follows(old registry) and identical(registry.events, old registry.events)
-  claim every child, parent in family.parents { registry.is_within(child, parent) }
+  claim has_sound_links(registry, family)
   claim has_full_grace(registry, family, id)
 
   // Only its children can have come to be short of grace.
