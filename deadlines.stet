@@ -1,7 +1,7 @@
 // Tracks the time limits of work that splits into smaller jobs, as a tree of scopes.
 //
-// Nothing here reads a clock or stops any work. Every call takes the current time, and `poll`
-// returns the scopes that were newly cancelled, for the caller to stop.
+// Nothing here reads a clock or stops any work. Every call on a tree but `next_poll` takes the
+// current time, and `poll` returns the scopes that were newly cancelled, for the caller to stop.
 
 pub module
 
@@ -388,14 +388,7 @@ pub fn Scopes.cancel(edit self, id: ScopeId, take reason: Reason, now: Monotonic
   cancellation = Cancellation { cause: :requested(reason), origin: id, at: @tree.now }
   @tree.cancel(id, cancellation)
   proof tree.cancelling_now_is_in_time(before, @tree, cancellation)
-
-  // The scopes that stopped hold this cancellation, so it's the one that they reported.
-  prove every other, scope in @tree.registry.scopes {
-    if before.registry.is_running(other) and scope.state is not :running {
-      identical(scope.cancellation(), some(cancellation))
-        and @tree.registry.has_reported(other, cancellation)
-    }
-  }
+  proof tree.cancellation_is_reported(before.registry, @tree.registry, cancellation)
 }
 
 // Says that a scope's work has ended, and discards the scope. Its children, its cleanup scopes and
@@ -438,7 +431,6 @@ pub fn Scopes.finish(edit self, id: ScopeId, now: MonotonicTime) -> Outcome<Reas
   claim every other, scope in old @tree.registry.scopes {
     other == id
       or (@tree.registry.scopes.has(other)
-        and (scope.cleanup_depth > 0 or @tree.registry.scopes[other].deadline == scope.deadline)
         and @tree.registry.scopes[other].cleanup_depth == scope.cleanup_depth
         and @tree.registry.scopes[other].grace == scope.grace
         and @tree.family.parents.get(other) == (old @tree.family).parent_without(other, id))
@@ -460,16 +452,8 @@ pub fn Scopes.finish(edit self, id: ScopeId, now: MonotonicTime) -> Outcome<Reas
   spec before = @tree
   finished = @tree.finish(id)
   proof tree.timeouts_stay_reported(old @tree, before.registry, @tree.registry)
-
-  // The scopes that were left behind hold this cancellation, so it's the one that they reported.
   spec left_behind = Cancellation<Reason> { cause: :parent_finished, origin: id, at: @tree.now }
-  prove every other, scope in @tree.registry.scopes {
-    if before.registry.is_running(other) and scope.state is not :running {
-      identical(scope.cancellation(), some(left_behind))
-        and @tree.registry.has_reported(other, left_behind)
-    }
-  }
-
+  proof tree.cancellation_is_reported(before.registry, @tree.registry, left_behind)
   proof tree.cancelling_now_is_in_time(before, @tree, left_behind)
 
   scope = try finished

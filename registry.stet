@@ -591,7 +591,8 @@ pub spec fn Registry.headroom(self) -> Int {
   @scopes.values().sum(scope => (MonotonicTime.distant_future() - scope.grace_end).micros())
 }
 
-// A number that every other change to a scope makes smaller, which shows that the other loops end.
+// A number that gets smaller whenever a scope is cancelled, shortened or marked as overrun, which
+// shows that the loops that do those end.
 pub spec fn Registry.weight(self) -> Int {
   claim result >= 0
 

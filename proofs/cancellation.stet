@@ -50,6 +50,20 @@ proof fn cuts_add_up<Reason: Owned + Copy>(
   }
 }
 
+// The scopes that a cancellation stopped hold it, so it's the one that they reported.
+pub proof fn cancellation_is_reported<Reason: Owned + Copy>(
+  before: Registry<Reason>,
+  after: Registry<Reason>,
+  cancellation: Cancellation<Reason>,
+) {
+  require after.only_cancelled_with(cancellation, before)
+  claim every id, scope in after.scopes {
+    if before.is_running(id) and scope.state is not :running {
+      identical(scope.cancellation(), some(cancellation)) and after.has_reported(id, cancellation)
+    }
+  }
+}
+
 // Once the deadlines are applied, a cancellation that's dated now comes before every grace end that
 // it sets.
 pub proof fn cancelling_now_is_in_time<Reason: Owned + Copy>(
