@@ -42,7 +42,7 @@ pub fn Family.new() -> Family {
   }
 }
 
-pub fn Family.parent_of(self, id: ScopeId) -> ScopeId? {
+pub inline fn Family.parent_of(self, id: ScopeId) -> ScopeId? {
   claim result == @parents.get(id)
 
   @own_parents.get(id) else @grace_needs.guardian_of(id)
@@ -59,7 +59,7 @@ pub fn Family.own_children_of(self, parent: ScopeId) -> List<ScopeId> {
 
 // A scope's own children, and those of its orphans that need a later grace end or deadline than
 // these. No other orphans are visited. A limit of none isn't checked.
-pub fn Family.children_that_may_not_fit(
+pub inline fn Family.children_that_may_not_fit(
   self,
   parent: ScopeId,
   grace_end: MonotonicTime?,

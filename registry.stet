@@ -224,20 +224,20 @@ internal fn Registry.cancel(
   @replace_and_report(id, cancelled, :cancelled(cancellation))
 }
 
-// Brings a scope's deadline and grace end forward to these limits, without cancelling it. Only a
-// cancelled scope's new grace end is reported. Returns whether anything changed.
-internal fn Registry.shorten(
+// Brings a scope that doesn't fit these limits forward to them, without cancelling it. Only a
+// cancelled scope's new grace end is reported.
+internal inline fn Registry.shorten(
   edit self,
   id: ScopeId,
   deadline_limit: MonotonicTime,
   grace_limit: MonotonicTime,
-) -> Bool {
+) {
   proved require @scopes.has(id)
+  proved require deadline_limit < @scopes[id].deadline or grace_limit < @scopes[id].grace_end
   proved require if deadline_limit < @scopes[id].deadline { grace_limit <= deadline_limit }
   spec before = old @scopes[id]
 
   claim @scopes.has(id) and @keeps_others(old self, id)
-  claim result == (deadline_limit < before.deadline or grace_limit < before.grace_end)
   claim identical(@scopes[id], Scope {
     ..before,
     deadline: min(before.deadline, deadline_limit),
@@ -248,12 +248,9 @@ internal fn Registry.shorten(
     @events.size > old @events.size
   }
 
-  claim if result { @weight() < (old self).weight() } else { identical(self, old self) }
-  claim @follows(old self)
+  claim @weight() < (old self).weight() and @follows(old self)
 
   scope = @scopes[id]
-  if scope.deadline <= deadline_limit and scope.grace_end <= grace_limit { return false }
-
   shortened = Scope {
     ..scope,
     deadline: min(scope.deadline, deadline_limit),
@@ -265,8 +262,6 @@ internal fn Registry.shorten(
   } else {
     @indexes.replace(id, edit @scopes[id], shortened)
   }
-
-  true
 }
 
 // Moves a running scope's deadline later, and its grace end with it, up to `grace_limit`. Returns
@@ -353,8 +348,9 @@ pub fn Registry.take_events(edit self) -> List<Event<Reason>> {
   replace(edit @events, [])
 }
 
-// Replaces a scope with one that's cancelled, and makes the event that tells of the change.
-fn Registry.replace_and_report(
+// Replaces a scope with one that's cancelled, and makes the event that tells of the change. Being
+// inline lets it share the lookup that its caller has just made.
+inline fn Registry.replace_and_report(
   edit self,
   id: ScopeId,
   take scope: Scope<Reason>,

@@ -176,10 +176,13 @@ fn fit_to_parent<Reason: Owned + Copy>(
   allowed = limits_from_parent(registry, family, id, scope)
   if scope.state is :running and scope.cleanup_depth <= cancelled_depth {
     registry.cancel(id, cancellation, allowed.grace_end)
-    return old_limits
+  } else if allowed.deadline < scope.deadline or allowed.grace_end < scope.grace_end {
+    registry.shorten(id, allowed.deadline, allowed.grace_end)
+  } else {
+    return none
   }
 
-  if registry.shorten(id, allowed.deadline, allowed.grace_end) { old_limits } else { none }
+  old_limits
 }
 
 // The children that may no longer fit in a scope, which has just changed from these limits.
