@@ -1,5 +1,5 @@
-import deadlines { Cancellation, Event, ScopeId, Scopes, Share }
-import ./helpers { Why, at, causes }
+import deadlines { ScopeId, Scopes, Share }
+import ./helpers { Why, at, causes, poll, timeout }
 
 test "limits that reach past the end of time don't wrap around" {
   longest = Duration.from_seconds(Int.max_value())
@@ -38,9 +38,7 @@ test "a deadline that has already passed is kept, so some of the grace period is
   var scopes = Scopes<Why>.new()
   root = scopes.open(at(9s), at(5s))
   late = scopes.open_child(root, each(:after(-2s), :at(at(3s))), at(5s), grace: 3s)
-  timeout = Cancellation<Why> { cause: :deadline, origin: late, at: at(3s) }
-  expect scopes.poll(at(5s))
-    == [Event { scope: late, change: :cancelled(timeout), grace_end: at(6s) }]
+  expect poll(edit scopes, 5s) == [(late, :cancelled(timeout(late, 3s)), 6s)]
 }
 
 test "a caller that sleeps until next_poll hears of a long deadline and a long grace period" {

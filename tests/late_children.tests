@@ -1,6 +1,6 @@
 // Children that are opened in a parent that has already been cancelled.
 import deadlines { NotCleaningUp, ScopeId, Scopes }
-import ./helpers { Why, at, client_left, poll, status, timeout }
+import ./helpers { Why, at, causes, client_left, poll, status, timeout }
 
 // Returns the tree, and a request that was cancelled at 5 with 10 s of grace.
 fn cancelled_request() -> (Scopes<Why>, ScopeId) {
@@ -9,6 +9,23 @@ fn cancelled_request() -> (Scopes<Why>, ScopeId) {
   scopes.cancel(request, :client_left, at(5s))
   _ = scopes.poll(at(5s))
   (scopes, request)
+}
+
+test "the child of a cancelled scope is cancelled from the start" {
+  var scopes = Scopes<Why>.new()
+  request = scopes.open(at(5s), at(0s))
+  scopes.cancel(request, :client_left, at(1s))
+  _ = scopes.poll(at(1s))
+  call = scopes.open_child(request, :after(1s), at(2s))
+  expect causes(scopes.poll(at(2s))) == [(call, :requested(:client_left))]
+}
+
+test "opening a child of a cancelled scope gains no time" {
+  var scopes = Scopes<Why>.new()
+  request = scopes.open(at(5s), at(0s), grace: 2s)
+  _ = scopes.poll(at(6s))
+  call = scopes.open_child(request, :after(1h), at(6s), grace: 1h)
+  expect poll(edit scopes, 6s) == [(call, :cancelled(timeout(request, 5s)), 7s)]
 }
 
 test "a job that had expired before its parent was cancelled has timed out" {

@@ -1,5 +1,5 @@
-import deadlines { Cancellation, Limit, ParentFinished, Scopes }
-import ./helpers { Why, at, causes }
+import deadlines { Limit, ParentFinished, Scopes }
+import ./helpers { Why, at, causes, poll, timeout }
 
 test "a child that asks for more time than its parent has times out with its parent" {
   var scopes = Scopes<Why>.new()
@@ -7,10 +7,10 @@ test "a child that asks for more time than its parent has times out with its par
   limit: Limit = each(:at(at(5s)), :at(at(1h)), :after(1h), :inherit)
   call = scopes.open_child(request, limit, at(1s), grace: 1s)
   expect scopes.poll(at(5s - 1us)).is_empty()
-
-  timeout = Cancellation<Why> { cause: :deadline, origin: request, at: at(5s) }
-  expect scopes.poll(at(5s)).map(event => (event.scope, event.change))
-    == [(request, :cancelled(timeout)), (call, :cancelled(timeout))]
+  expect poll(edit scopes, 5s) == [
+    (request, :cancelled(timeout(request, 5s)), 6s),
+    (call, :cancelled(timeout(request, 5s)), 6s),
+  ]
 }
 
 test "a child's timeout leaves its parent and its siblings running" {
@@ -48,15 +48,6 @@ test "finishing a scope cancels the children that it leaves behind" {
   hedge = scopes.open_child(request, :inherit, at(0s))
   expect scopes.finish(request, at(1s)) == :in_time
   expect causes(scopes.poll(at(1h))) == [(hedge, :parent_finished)]
-}
-
-test "the child of a cancelled scope is cancelled from the start" {
-  var scopes = Scopes<Why>.new()
-  request = scopes.open(at(5s), at(0s))
-  scopes.cancel(request, :client_left, at(1s))
-  _ = scopes.poll(at(1s))
-  call = scopes.open_child(request, :after(1s), at(2s))
-  expect causes(scopes.poll(at(2s))) == [(call, :requested(:client_left))]
 }
 
 test "a finished scope can't have a new child" {

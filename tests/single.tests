@@ -1,6 +1,6 @@
 // Scopes that have no parent and no children.
-import deadlines { Cancellation, Scopes }
-import ./helpers { Why, at, causes }
+import deadlines { Scopes }
+import ./helpers { Why, at, causes, timeout }
 
 test "a scope times out at its deadline, and is reported once" {
   var scopes = Scopes<Why>.new()
@@ -29,8 +29,7 @@ test "a scope that finished in time is never reported" {
 test "a scope that finished late is reported, even if nobody polled before it finished" {
   var scopes = Scopes<Why>.new()
   job = scopes.open(at(5s), at(0s), grace: 2s)
-  timeout = Cancellation<Why> { cause: :deadline, origin: job, at: at(5s) }
-  expect scopes.finish(job, at(each(5s, 6s))) == :cleaned_up(timeout)
+  expect scopes.finish(job, at(each(5s, 6s))) == :cleaned_up(timeout(job, 5s))
   expect causes(scopes.poll(at(7s))) == [(job, :deadline)]
 }
 
