@@ -20,15 +20,16 @@ type Want = until(Span) | lasting(Timeout) | quarters(Quarters) | same
 
 type Action =
   | open(Span?, Span)
-  | open_child(Pick, Want, Span)
-  | open_cleanup(Pick, Want, Span)
-  | renew(Pick, Timeout)
-  | cancel(Pick, Why)
-  | finish(Pick)
+  | open_child(Want, Span)
+  | open_cleanup(Want, Span)
+  | renew(Timeout)
+  | cancel(Why)
+  | finish
   | poll
 
-// The caller's clock moves before each action, sometimes backwards.
-data Step { jump: Jump, action: Action }
+// The caller's clock moves before each action, sometimes backwards. `open` and `poll` don't use the
+// scope that's picked.
+data Step { jump: Jump, pick: Pick, action: Action }
 type Jump = Int where -1 <= it <= 3
 
 data Stop { cause: Cause<Why>, origin: Int, tick: Int }
@@ -244,12 +245,12 @@ fn limit_of(want: Want, clock: Int, unit: Int) -> Limit {
   }
 }
 
-// Takes an action in both, and compares what it returns.
-fn act(edit scopes: Scopes<Why>, edit model: Model, action: Action, clock: Int) {
+// Takes an action in both, and compares what it returns. With no scope to pick, it polls instead.
+fn act(edit scopes: Scopes<Why>, edit model: Model, step: Step, clock: Int) {
   now = time_of(clock)
   model.run_until(clock)
-  match action {
-    :open(span, grace_span) => {
+  match (step.action, model.picked(step.pick)) {
+    (:open(span, grace_span), _) => {
       deadline = span.map(n => clock + (3 * n - 2) * model.unit) else forever
       grace = grace_span * model.unit
       id = scopes.open(time_of(deadline), now, grace * 1us)
@@ -262,8 +263,7 @@ fn act(edit scopes: Scopes<Why>, edit model: Model, action: Action, clock: Int) 
         grace_end: min(deadline + grace, forever),
       })
     }
-    :open_child(pick, want, grace_span) => {
-      index = model.picked(pick) else return act(edit scopes, edit model, :poll, clock)
+    (:open_child(want, grace_span), some(index)) => {
       parent = model.jobs[index]
       limit = limit_of(want, clock, model.unit)
       grace = grace_span * model.unit
@@ -275,8 +275,7 @@ fn act(edit scopes: Scopes<Why>, edit model: Model, action: Action, clock: Int) 
       expect not parent.is_finished
       model.open_child(id, index, want, clock, grace)
     }
-    :open_cleanup(pick, want, grace_span) => {
-      index = model.picked(pick) else return act(edit scopes, edit model, :poll, clock)
+    (:open_cleanup(want, grace_span), some(index)) => {
       owner = model.jobs[index]
       limit = limit_of(want, clock, model.unit)
       grace = grace_span * model.unit
@@ -288,34 +287,32 @@ fn act(edit scopes: Scopes<Why>, edit model: Model, action: Action, clock: Int) 
       expect owner.refusal() is none
       model.open_cleanup(id, index, want, clock, grace)
     }
-    :renew(pick, timeout) => {
-      index = model.picked(pick) else return act(edit scopes, edit model, :poll, clock)
+    (:renew(timeout), some(index)) => {
       duration = timeout * model.unit
       expect scopes.renew(model.jobs[index].id, duration * 1us, now)
         == model.renew(index, duration).map(tick => time_of(tick))
     }
-    :cancel(pick, reason) => {
-      index = model.picked(pick) else return act(edit scopes, edit model, :poll, clock)
+    (:cancel(reason), some(index)) => {
       scopes.cancel(model.jobs[index].id, reason, now)
       if model.is_running(index) {
         model.stop(index, Stop { cause: :requested(reason), origin: index, tick: model.tick })
       }
     }
-    :finish(pick) => {
-      index = model.picked(pick) else return act(edit scopes, edit model, :poll, clock)
-      expect scopes.finish(model.jobs[index].id, now) == model.finish(index)
-    }
-    :poll => {
-      events = scopes.poll(now)
-
-      // The sort is stable, so each scope's own events have to be in the same order.
-      expect events.sorted_by(event => event.scope) == model.events.sorted_by(event => event.scope)
-      expect_batches_in_order(model, events)
-      expect_parents_first(model, events)
-      model.events = []
-      model.batch_ends = Set()
-    }
+    (:finish, some(index)) => expect scopes.finish(model.jobs[index].id, now) == model.finish(index)
+    (:poll, _) | (_, none) => compare_polls(edit scopes, edit model, clock)
   }
+}
+
+fn compare_polls(edit scopes: Scopes<Why>, edit model: Model, clock: Int) {
+  model.run_until(clock)
+  events = scopes.poll(time_of(clock))
+
+  // The sort is stable, so each scope's own events have to be in the same order.
+  expect events.sorted_by(event => event.scope) == model.events.sorted_by(event => event.scope)
+  expect_batches_in_order(model, events)
+  expect_parents_first(model, events)
+  model.events = []
+  model.batch_ends = Set()
 }
 
 // What one action or one tick brings about comes before whatever a later one does.
@@ -358,15 +355,41 @@ fn expect_same_state(take scopes: Scopes<Why>, take model: Model) {
 fn compare(steps: [Step]) {
   for unit in units {
     var scopes = Scopes<Why>.new(), model = Model { unit }, clock = 0
-    act(edit scopes, edit model, :poll, clock)
+    compare_polls(edit scopes, edit model, clock)
     for step in steps {
       clock += step.jump * unit
-      act(edit scopes, edit model, step.action, clock)
+      act(edit scopes, edit model, step, clock)
       expect_same_state(scopes, model)
     }
 
-    act(edit scopes, edit model, :poll, clock + 60 * unit)
+    compare_polls(edit scopes, edit model, clock + 60 * unit)
   }
+}
+
+fn at_once(pick: Pick, action: Action) -> Step { Step { jump: 0, pick, action } }
+
+// The steps that open a root, and then each level's scope in one of the two newest. From the third
+// level on, about one in `cleanup_odds` is a cleanup scope. `draw` gives a level's limit and grace.
+fn grow_tree(
+  edit rng: random.Rng,
+  root: Action,
+  levels: Int,
+  cleanup_odds: Int,
+  draw: fn(edit random.Rng, Int) -> (Want, Span),
+) -> List<Step> {
+  var steps: List<Step> = [at_once(0, root)]
+  for level in 0..levels {
+    pick: Pick = rng.below(2)
+    (want, grace) = draw(edit rng, level)
+    if level >= 2 and rng.below(cleanup_odds) == 0 {
+      steps.push(at_once(pick, :cancel(:client_left)))
+      steps.push(at_once(pick, :open_cleanup(want, grace)))
+    } else {
+      steps.push(at_once(pick, :open_child(want, grace)))
+    }
+  }
+
+  steps
 }
 
 test "the package agrees with the model" (steps: List<Step>) { compare(steps) }
@@ -377,9 +400,9 @@ test "the package agrees with the model on a grown tree" (
   grace: Span,
   steps: List<Step>,
 ) {
-  var start: List<Step> = [Step { jump: 0, action: :open(12, grace) }]
+  var start: List<Step> = [at_once(0, :open(12, grace))]
   for (pick, want, child_grace) in children {
-    start.push(Step { jump: 0, action: :open_child(pick, want, child_grace) })
+    start.push(at_once(pick, :open_child(want, child_grace)))
   }
 
   compare(start + steps)
@@ -390,29 +413,23 @@ test "the package agrees with the model on a grown tree" (
 // passes.
 test "the package agrees with the model on nested cleanup" (seed: u64) {
   var rng = random.new(seed)
-  var steps: List<Step> = [Step { jump: 0, action: :open(12, rng.below(4)) }]
-  for level in 0..10 {
-    pick: Pick = rng.below(2)
-    want: Want = if rng.below(3) == 0 { :quarters(2 + rng.below(2)) } else { :same }
-    grace: Span = if rng.below(4) == 0 { rng.below(2) } else { level + rng.below(4) }
-    if level >= 2 and rng.below(3) == 0 {
-      steps.push(Step { jump: 0, action: :cancel(pick, :client_left) })
-      steps.push(Step { jump: 0, action: :open_cleanup(pick, want, grace) })
-    } else {
-      steps.push(Step { jump: 0, action: :open_child(pick, want, grace) })
-    }
-  }
+  root: Action = :open(12, rng.below(4))
+  var steps = grow_tree(edit rng, root, levels: 10, cleanup_odds: 3, draw: (edit dice, level) => {
+    want: Want = if dice.below(3) == 0 { :quarters(2 + dice.below(2)) } else { :same }
+    grace: Span = if dice.below(4) == 0 { dice.below(2) } else { level + dice.below(4) }
+    (want, grace)
+  })
 
   // This goes roughly from the newest scope to the oldest.
   for step in 0..14 {
     pick: Pick = step / 2 + rng.below(5)
     action: Action = match rng.below(5) {
-      0 | 1 => :finish(pick)
-      2 | 3 => :cancel(pick, :shutdown)
+      0 | 1 => :finish
+      2 | 3 => :cancel(:shutdown)
       else => :poll
     }
 
-    steps.push(Step { jump: if rng.below(8) == 0 { 1 } else { 0 }, action })
+    steps.push(Step { jump: if rng.below(8) == 0 { 1 } else { 0 }, pick, action })
   }
 
   compare(steps)
@@ -422,29 +439,23 @@ test "the package agrees with the model on nested cleanup" (seed: u64) {
 // So this grows a tree of short deadlines, with some cleanup in it, and mostly renews its scopes.
 test "the package agrees with the model on frequent renewals" (seed: u64) {
   var rng = random.new(seed)
-  var steps: List<Step> = [Step { jump: 0, action: :open(2 + rng.below(4), rng.below(8)) }]
-  for level in 0..8 {
-    pick: Pick = rng.below(2)
-    want: Want = if rng.below(2) == 0 { :lasting(2 + rng.below(4)) } else { :same }
-    grace: Span = level + rng.below(5)
-    if level >= 2 and rng.below(4) == 0 {
-      steps.push(Step { jump: 0, action: :cancel(pick, :client_left) })
-      steps.push(Step { jump: 0, action: :open_cleanup(pick, want, grace) })
-    } else {
-      steps.push(Step { jump: 0, action: :open_child(pick, want, grace) })
-    }
-  }
+  root: Action = :open(2 + rng.below(4), rng.below(8))
+  var steps = grow_tree(edit rng, root, levels: 8, cleanup_odds: 4, draw: (edit dice, level) => {
+    want: Want = if dice.below(2) == 0 { :lasting(2 + dice.below(4)) } else { :same }
+    grace: Span = level + dice.below(5)
+    (want, grace)
+  })
 
   for _ in 0..20 {
     pick: Pick = rng.below(9)
     action: Action = match rng.below(10) {
-      0 => :finish(pick)
-      1 => :cancel(pick, :shutdown)
+      0 => :finish
+      1 => :cancel(:shutdown)
       2 => :poll
-      else => :renew(pick, rng.below(13))
+      else => :renew(rng.below(13))
     }
 
-    steps.push(Step { jump: if rng.below(4) == 0 { 1 } else { 0 }, action })
+    steps.push(Step { jump: if rng.below(4) == 0 { 1 } else { 0 }, pick, action })
   }
 
   compare(steps)
