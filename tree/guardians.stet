@@ -58,6 +58,8 @@ fn depth_above<Reason: Owned + Copy>(
   id: ScopeId,
   scope: Scope<Reason>,
 ) -> Int {
+  proved require if family.parents.get(id) is some(parent) { registry.scopes.has(parent) }
+
   // Most scopes are outside cleanup, and so are their parents, which saves looking them up.
   if scope.cleanup_depth == 0 { return 0 }
   parent = family.parent_of(id) else return 0

@@ -17,6 +17,16 @@ internal fn Tree.add_child(
   proved require @registry.scopes.has(parent_id)
   claim @now == old @now and @registry.keeps_others(old @registry, result)
   claim if (old self).dates_cancellations_in_time() { @dates_cancellations_in_time() }
+  claim not (old @registry).scopes.has(result) and not (old @registry).has_finished(result)
+  claim @family.parents.get(result) == parent_id and @registry.has_same_depth(result, parent_id)
+  claim every other: ScopeId {
+    other == result or @family.parents.get(other) == (old @family).parents.get(other)
+  }
+
+  claim @registry.scopes.get(result) is some(child)
+    and child.deadline == min(wanted_deadline, @registry.scopes[parent_id].deadline)
+    and child.grace == grace
+    and child.grace_end == min(child.full_grace_end(), @registry.scopes[parent_id].grace_end)
   claim match (old @registry).scopes[parent_id].cancellation() {
     none => @registry.is_running(result)
     some(why) => @registry.scopes.get(result) is some(child)
