@@ -2,32 +2,19 @@
 // the number of scopes, in whatever order they finish and however often their time is shortened.
 import deadlines { ScopeId, Scopes }
 import tasks
-
-type Reason = shutdown
+import ./harness { Order, Reason, WrongDeadline, start, timed }
 
 // In a comb, each nested cleanup scope has a child, which finishes last. A deep job is the same
 // shape, made of ordinary scopes in one cleanup scope.
 type Shape = side_by_side | nested | comb | deep_job
-type Order = oldest_first | newest_first | scattered
 
 // Where some scopes are left behind, before the time of those above them is shortened.
 type Leftovers = of_the_owner | with_early_deadlines | already_shortened
 
-data WrongDeadline { scope: ScopeId, expected: Duration }
-
-const start = MonotonicTime.distant_past()
 const size = 100_000
 
 // A run takes under a second. One whose work grows with the square of the size takes minutes.
-const cpu_limit = 10s
-
-fn Order.nth(self, step: Int) -> Int {
-  match self {
-    :oldest_first => step
-    :newest_first => size - 1 - step
-    :scattered => step * 7919 % size
-  }
-}
+const limits = tasks.Limits { cpu: :total(10s) }
 
 fn check_deadlines(edit scopes: Scopes<Reason>, ids: [ScopeId], expected: Duration) {
   for scope in ids {
@@ -61,8 +48,9 @@ fn take_apart(shape: Shape, order: Order) {
   check_deadlines(edit scopes, ids + leaves, 2m)
   for step in 0..size {
     if step == size / 2 { _ = scopes.finish(owner, start) }
-    scopes.cancel(ids[order.nth(step)], :shutdown, start)
-    _ = scopes.finish(ids[order.nth(step)], start)
+    id = ids[order.nth(step, size)]
+    scopes.cancel(id, :shutdown, start)
+    _ = scopes.finish(id, start)
   }
 
   scopes.cancel(root, :shutdown, start)
@@ -99,16 +87,12 @@ fn shorten_often(kind: Leftovers) {
   check_deadlines(edit scopes, leftovers, 1s)
 }
 
-fn timed<E: Copy>(name: Str, run: fn() fails E) {
-  began = Clock.monotonic()
-  tasks.isolated(limits: tasks.Limits { cpu: :total(cpu_limit) }, () => run())
-  Console.print("{name}: {(Clock.monotonic() - began).ms()} ms")
-}
-
 fn main() {
   for shape in Shape.all {
-    for order in Order.all { timed("{shape}, {order}", () => take_apart(shape, order)) }
+    for order in Order.all {
+      timed("{shape}, {order}", limits, () => take_apart(shape, order))
+    }
   }
 
-  for kind in Leftovers.all { timed("leftovers {kind}", () => shorten_often(kind)) }
+  for kind in Leftovers.all { timed("leftovers {kind}", limits, () => shorten_often(kind)) }
 }

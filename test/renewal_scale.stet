@@ -2,20 +2,17 @@
 // work for scopes that it can't change.
 import deadlines { ScopeId, Scopes }
 import tasks
+import ./harness { Reason, WrongDeadline, start, timed }
 
-type Reason = shutdown
-
-data WrongDeadline { scope: ScopeId, expected: Duration }
 data WrongGraceEnd { scope: ScopeId, expected: Duration }
 data UnexpectedEvent { scope: ScopeId }
 
-const start = MonotonicTime.distant_past()
 const heartbeats = 1_000_000
 const size = 100_000
 const batch_size = 10_000
 
 // A run takes under a second. One whose work grows with the square of the size takes minutes.
-const cpu_limit = 10s
+const limits = tasks.Limits { cpu: :total(10s) }
 
 // Renewals that kept even 4 bytes each wouldn't fit.
 const heartbeat_memory = 1 << 20
@@ -164,14 +161,7 @@ fn batch_of(kind: Bystander, is_cleanup: Bool) {
   }
 }
 
-fn timed<E: Copy>(name: Str, limits: tasks.Limits, run: fn() fails E) {
-  began = Clock.monotonic()
-  tasks.isolated(limits, () => run())
-  Console.print("{name}: {(Clock.monotonic() - began).ms()} ms")
-}
-
 fn main() {
-  limits = tasks.Limits { cpu: :total(cpu_limit) }
   small = tasks.Limits { ..limits, memory: heartbeat_memory }
   timed("no children", small, () => download(1))
   timed("a renewed child", small, () => download_with_a_renewed_step())

@@ -1,19 +1,13 @@
 // Runs large trees of each shape through the package. Work that grew with the square of a tree's
 // size, or recursion on its depth, wouldn't get through these.
-import deadlines { Event, ScopeId, Scopes, Share }
+import deadlines { ScopeId, Scopes, Share }
 import tasks
+import ./harness { Order, Reason, WrongCount, expect_cancellations, start, timed }
 
-type Reason = shutdown
-
-data WrongCount { expected: Int, found: Int }
-
-const start = MonotonicTime.distant_past()
 const size = 1_000_000
 
-fn check_cancelled(events: [Event<Reason>], expected: Int) {
-  found = events.count(event => event.change is :cancelled(_))
-  if found != expected { fail WrongCount { expected, found } }
-}
+// Each run takes a few seconds at most, so the limit leaves room for a much slower machine.
+const limits = tasks.Limits { cpu: :total(40s) }
 
 fn finish_all(edit scopes: Scopes<Reason>, ids: [ScopeId], now: MonotonicTime) {
   found = ids.count(id => scopes.finish(id, now) is not none)
@@ -24,14 +18,15 @@ fn finish_all(edit scopes: Scopes<Reason>, ids: [ScopeId], now: MonotonicTime) {
 fn wide() {
   var scopes = Scopes<Reason>.new()
   root = scopes.open(start + 1h, start, grace: 1h)
-  children = List.filled_by(
-    size,
-    i => scopes.open_child(root, :after((1 + i * 7919 % size) * 1us), start, grace: 1s),
-  )
+  children = List.filled_by(size, i => {
+    timeout = (1 + Order.scattered.nth(i, size)) * 1us
+    scopes.open_child(root, :after(timeout), start, grace: 1s)
+  })
+
   now = start + size / 2 * 1us
-  check_cancelled(scopes.poll(now), size / 2)
+  expect_cancellations(scopes.poll(now), size / 2)
   scopes.cancel(root, :shutdown, now)
-  check_cancelled(scopes.poll(now), size / 2 + 1)
+  expect_cancellations(scopes.poll(now), size / 2 + 1)
   finish_all(edit scopes, children, now)
 }
 
@@ -44,7 +39,7 @@ fn deep(is_from_the_bottom: Bool) {
 
   if is_from_the_bottom { chain.reverse() }
   for id in chain { scopes.cancel(id, :shutdown, start) }
-  check_cancelled(scopes.poll(start), size)
+  expect_cancellations(scopes.poll(start), size)
   finish_all(edit scopes, chain, start)
 }
 
@@ -59,7 +54,7 @@ fn unwinding() {
   }
 
   scopes.cancel(chain[0], :shutdown, start)
-  check_cancelled(scopes.poll(start), chain.size + side_jobs.size)
+  expect_cancellations(scopes.poll(start), chain.size + side_jobs.size)
   finish_all(edit scopes, chain.reversed(), start)
   finish_all(edit scopes, side_jobs, start)
 }
@@ -73,21 +68,14 @@ fn turnover() {
     request = scopes.open_child(server, :after(2s), now)
     call = scopes.open_child(request, :share(Share(1, 2)), now)
     finish_all(edit scopes, [call, request], now)
-    check_cancelled(scopes.poll(now), 0)
+    expect_cancellations(scopes.poll(now), 0)
   }
 }
 
-// Each run takes a few seconds at most, so the limit leaves room for a much slower machine.
-fn timed<E: Copy>(name: Str, run: fn() fails E) {
-  began = Clock.monotonic()
-  tasks.isolated(limits: tasks.Limits { cpu: :total(40s) }, () => run())
-  Console.print("{name}: {(Clock.monotonic() - began).ms()} ms")
-}
-
 fn main() {
-  timed("turnover", () => turnover())
-  timed("wide", () => wide())
-  timed("deep, from the top", () => deep(false))
-  timed("deep, from the bottom", () => deep(true))
-  timed("unwinding", () => unwinding())
+  timed("turnover", limits, () => turnover())
+  timed("wide", limits, () => wide())
+  timed("deep, from the top", limits, () => deep(false))
+  timed("deep, from the bottom", limits, () => deep(true))
+  timed("unwinding", limits, () => unwinding())
 }

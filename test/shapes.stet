@@ -2,47 +2,33 @@
 // proportion to the number of scopes.
 import deadlines { ScopeId, Scopes }
 import tasks
-
-type Reason = shutdown
+import ./harness { Order, Reason, expect_cancellations, start, stride, timed }
 
 // A comb is a chain with a leaf at each level, and a broom has all of its leaves at the bottom.
 type Shape = comb | broom | binary | ragged
 
-// The order in which the scopes that have children finish. The leaves all finish after them.
-type Order = from_the_top | from_the_bottom | scattered
-
-// What happens to each of those scopes just before it finishes.
+// What happens to each scope that has children, just before it finishes.
 type Ending = nothing | cancelled | timed_out | sometimes_cancelled | root_cancelled
 
-data WrongCount { expected: Int, found: Int }
-
-const start = MonotonicTime.distant_past()
 const size = 100_000
 const graces: List<Duration> = [1s, 0s, 2s]
 
 // A run takes about 0.2 s. One whose work grows with the square of the size takes 20 s or more.
-const cpu_limit = 5s
+const limits = tasks.Limits { cpu: :total(5s) }
 
 fn Shape.parent_of(self, index: Int) -> Int {
   match self {
     :comb => (index - 1) / 2 * 2
     :broom => min(index - 1, size / 2)
     :binary => (index - 1) / 2
-    :ragged => max(index - 1 - index * index % 7919 % 4, 0)
-  }
-}
-
-fn Order.nth(self, step: Int) -> Int {
-  match self {
-    :from_the_top => step
-    :from_the_bottom => size - 1 - step
-    :scattered => step * 7919 % size
+    :ragged => max(index - 1 - index * index % stride % 4, 0)
   }
 }
 
 // Each scope's deadline is before its parent's, so that the levels time out one at a time.
 fn deadline_of(index: Int) -> MonotonicTime { start + (size - index) * 1ms }
 
+// The scopes that have children finish in this order, and the leaves all finish after them.
 fn take_apart(shape: Shape, order: Order, ending: Ending) {
   var scopes = Scopes<Reason>.new(), is_leaf = List.filled(size, true)
   var ids: List<ScopeId> = [scopes.open(deadline_of(0), start, grace: 1s)]
@@ -55,7 +41,7 @@ fn take_apart(shape: Shape, order: Order, ending: Ending) {
 
   var now = start, late = 0
   for step in 0..size {
-    index = order.nth(step)
+    index = order.nth(step, size)
     if is_leaf[index] { continue }
 
     match ending {
@@ -73,23 +59,15 @@ fn take_apart(shape: Shape, order: Order, ending: Ending) {
     if is_leaf[index] and scopes.finish(id, now) != :in_time { late += 1 }
   }
 
-  reported = scopes.poll(now).count(event => event.change is :cancelled(_))
-  if reported != late { fail WrongCount { expected: late, found: reported } }
+  expect_cancellations(scopes.poll(now), late)
 }
 
-fn main() -> u8 {
-  var has_failed = false
+fn main() {
   for shape in Shape.all {
     for order in Order.all {
       for ending in Ending.all {
-        limits = tasks.Limits { cpu: :total(cpu_limit) }
-        tasks.isolated(limits, () => take_apart(shape, order, ending)) catch tasks.StopReport(why) {
-          Console.print("{shape}, {order}, {ending}: {why}")
-          has_failed = true
-        }
+        timed("{shape}, {order}, {ending}", limits, () => take_apart(shape, order, ending))
       }
     }
   }
-
-  if has_failed { 1 } else { 0 }
 }
