@@ -251,16 +251,15 @@ internal inline fn Registry.shorten(
   claim @weight() < (old self).weight() and @follows(old self)
 
   scope = @scopes[id]
-  shortened = Scope {
-    ..scope,
-    deadline: min(scope.deadline, deadline_limit),
-    grace_end: min(scope.grace_end, grace_limit),
-  }
-
+  deadline = min(scope.deadline, deadline_limit)
+  grace_end = min(scope.grace_end, grace_limit)
   if scope.state is not :running and grace_limit < scope.grace_end {
-    @replace_and_report(id, shortened, :grace_shortened)
+    @replace_and_report(id, Scope { ..scope, deadline, grace_end }, :grace_shortened)
   } else {
-    @indexes.replace(id, edit @scopes[id], shortened)
+    @indexes.change(id, edit @scopes[id], (edit it) => {
+      it.deadline = deadline
+      it.grace_end = grace_end
+    })
   }
 }
 
@@ -288,7 +287,11 @@ internal fn Registry.postpone(
   edit scope = @scopes[id]
   grace_end = min(deadline + scope.grace, grace_limit)
   has_gained = grace_end > scope.grace_end
-  @indexes.replace(id, edit scope, Scope { ..scope, deadline, grace_end })
+  @indexes.change(id, edit scope, (edit it) => {
+    it.deadline = deadline
+    it.grace_end = grace_end
+  })
+
   has_gained
 }
 
@@ -313,7 +316,7 @@ internal fn Registry.restore_grace(edit self, id: ScopeId, grace_limit: Monotoni
   grace_end = min(scope.deadline + scope.grace, grace_limit)
   if scope.state is not :running or grace_end <= scope.grace_end { return false }
 
-  @indexes.replace(id, edit scope, Scope { ..scope, grace_end })
+  @indexes.change(id, edit scope, (edit it) => { it.grace_end = grace_end })
   true
 }
 
@@ -380,18 +383,20 @@ inline fn Registry.replace_and_report(
   claim @scopes.has(id) and identical(@scopes[id], old scope) and @keeps_others(old self, id)
 
   @events.push(Event { scope: id, change, grace_end: scope.grace_end })
-  @indexes.replace(id, edit @scopes[id], scope)
+  @indexes.change(id, edit @scopes[id], (edit it) => swap(edit it, edit scope))
 }
 
-// Changes a scope that's in the registry, and moves its entries to match.
-inline fn Indexes.replace<Reason: Owned + Copy>(
+// Changes a scope that's in the registry, and moves its entries to match. It's changed in place,
+// since a scope is as large as the user's type of reason.
+inline fn Indexes.change<Reason: Owned + Copy>(
   edit self,
   id: ScopeId,
-  edit stored: Scope<Reason>,
-  take scope: Scope<Reason>,
+  edit scope: Scope<Reason>,
+  apply: fn(edit Scope<Reason>),
 ) {
-  @move(id, stored.places(), scope.places())
-  stored = scope
+  from = scope.places()
+  apply(edit scope)
+  @move(id, from, scope.places())
 }
 
 inline fn Indexes.move(edit self, id: ScopeId, from: Places, to: Places) {
