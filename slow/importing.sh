@@ -9,7 +9,7 @@ package=$PWD
 projects=$(mktemp -d)
 trap 'rm -rf "$projects"' EXIT
 
-# Prints the README's first block of code after a heading, or with a 2, the output below it.
+# Prints one of the README's blocks after a heading. It's the first, unless a number is given.
 readme_block() {
   awk -v heading="$1" -v wanted="${2:-1}" '
     $0 == heading { is_found = 1 }
@@ -32,9 +32,17 @@ expect_release_prints() {
   printf '%s\n' "$1" | diff - "$projects/printed"
 }
 
-new_project first_example
-readme_block '# deadlines' >src/main.stet
-expect_release_prints "$(readme_block '# deadlines' 2)"
+program=$(readme_block '## A first program' 2)
+output=$(readme_block '## A first program' 3)
+
+# The README's own commands start this project.
+echo "== first_example"
+cd "$projects"
+eval "$(readme_block '## A first program' | sed 's|PATH/TO/THIS/FOLDER|"$package"|')" >/dev/null
+printf '%s\n' "$program" >src/main.stet
+stet run >"$projects/printed"
+printf '%s\n' "$output" | diff - "$projects/printed"
+expect_release_prints "$output"
 
 # A release only checks the code that a program reaches, so this one reaches all of it. It also asks
 # for proofs of its own guards, as a careful program would.
@@ -77,13 +85,13 @@ if grep -Eq '^Proved +[0-9]+ claim' "$projects/verdict"; then
 fi
 
 new_project rich_reason
-readme_block '# deadlines' | sed '/^type Reason/d' >src/main.stet
+printf '%s\n' "$program" | sed '/^type Reason/d' >src/main.stet
 cat >>src/main.stet <<'END'
 
 type Reason = client_left | failed(Text) | hot(F64) | many(List<Reason>) | tags(Map<Text, Int>)
 END
 stet prove --thorough --fresh
-expect_release_prints "$(readme_block '# deadlines' 2)"
+expect_release_prints "$output"
 
 # The README's own lines declare the reason and pass it.
 advice=$(readme_block '## Large reasons')
