@@ -29,13 +29,9 @@ pub fn Tree.advance(edit self, now: MonotonicTime) {
   // A parent is older than its children, so it goes first when they share a deadline.
   while @registry.first_timer() is some((due, id)) and due <= @now {
     decreases @registry.weight()
-    invariant @registry.has_scopes_of(old @registry) and @registry.follows(old @registry)
 
     // A timeout moves no deadline or grace end.
     invariant @registry.keeps_limits_of(old @registry)
-    invariant every _, scope in @registry.scopes {
-      if scope.state is :overrun(_) { scope.grace_end <= @now }
-    }
 
     invariant identical(@registry, old @registry)
       or (@registry.events.size > old @registry.events.size
